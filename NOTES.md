@@ -1,0 +1,15 @@
+# Notes
+
+## Open questions
+- **Should today's number find a section for a permit from before the renumbering?** It doesn't. A renumbering is an amendment, and an amendment never affects an earlier date. An old number does find the section afterwards.
+- **What marks an exception?** The spec doesn't say, so the server goes by the words of the amended text, and warns too often sooner than too seldom. An exception that uses none of the words "except", "exempt" and "unless" isn't recognized.
+- **Do subsections move or go with their parent?** They don't. 604.4 and 604.4.1 are separate sections, so an ordinance that renumbers or repeals both is entered as two amendments.
+- **Does an ordinance stand or fall as a whole?** It doesn't. If one of its amendments can't be applied, that one is reported and the others still apply.
+
+## Rules that must always hold
+1. An amendment never affects a date before it took effect.
+2. I get the edition's wording with every amendment in force on my permit's date applied in order, even if the section has been renumbered.
+3. An amendment whose target wording is missing changes nothing, and I'm told about it.
+4. The parts of a long answer join into exactly the full text, and no clause that fits in a part is cut.
+5. A partial reply always says when exceptions follow.
+6. Nobody can use the server to flood someone else: a reply is never more than three times the size of its request.

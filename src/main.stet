@@ -1,0 +1,65 @@
+// wording --listen HOST:PORT --edition FILE
+//
+// A UDP server that tells an inspector the building code text that governs a permit. It reads its
+// files once, and keeps nothing between requests, so a handheld that hears nothing just asks again.
+
+import cli
+import io
+import net
+import serving
+import settings
+import tasks
+import ./code { Code }
+import ./edition { Edition }
+import ./protocol
+
+data Options is cli.Cli {
+  listen: net.Address,  // where handhelds send their requests
+  edition: cli.File,    // the edition of the code, as JSON
+}
+
+data Datagram { sender: net.Peer, bytes: List<u8> }
+
+fn load_code(options: Options) -> Code { Code(settings.json_file<Edition>(options.edition.path())) }
+
+fn next_datagram(socket: net.Socket) -> tasks.Next<Datagram> {
+  var bytes = List<u8>()
+  match Udp.receive(socket, edit bytes, protocol.max_datagram_size) {
+    :ok(_, sender) => :ok(Datagram { sender, bytes })
+    :refused | :timed_out => :not_yet
+    :closed | :canceled | :malformed => :done
+  }
+}
+
+fn handle_datagram(socket: net.Socket, code: Code, datagram: Datagram) {
+  reply = protocol.reply_to(code, datagram.bytes) else return
+
+  // To the handheld, a reply that can't be sent is the same as one that's lost on the way.
+  _ = Udp.reply(socket, datagram.sender, reply)
+}
+
+// Returns true if it was canceled, and false if the socket failed.
+fn serve(socket: net.Socket, code: Code) -> Bool {
+  tasks.workers<Datagram>(
+    limits: tasks.request_limits,
+    () => next_datagram(socket),
+    datagram => handle_datagram(socket, code, datagram),
+  )
+  tasks.is_canceled()
+}
+
+// The exit code is 2 for a bad option or file, and 1 for any other failure.
+fn main() -> u8 {
+  options = cli.read<Options>("wording") catch e { return cli.report(e) }
+  code = load_code(options) catch e { return io.report(2, "wording: {e}") }
+
+  _serving = serving.begin()
+  socket = net.listen_udp(options.listen.host, options.listen.port) catch e {
+    return io.report(1, "wording: {e}")
+  }
+
+  Console.line("listening on {options.listen}")
+  was_told_to_stop =
+    tasks.cancel_when(() => serve(socket, code), () => { _ = Signal.wait_for_term() })
+  if was_told_to_stop { 0 } else { io.report(1, "wording: the socket failed") }
+}

@@ -1,0 +1,92 @@
+// These tests run the real main on a simulated network and clock.
+import server/scenarios { checkpoint, run_command, send_sigterm, udp_connect_to, write_bytes }
+
+with scenarios
+
+const arguments = "--listen 127.0.0.1:8090 --edition edition.json"
+
+const sample_edition = """
+  \{"title": "Model Code 2018", "effective": "2018-01-01", "sections": [
+    \{"number": "305.4", "clauses": ["Freezing.", "Pipe shall be 12 inches below grade."]}
+  ]}
+  """
+
+fn with_server(edition: Str = sample_edition, scenario: fn()) {
+  scenarios.run(
+    main,
+    settings: arguments.words().list(),
+    files: [("edition.json", edition)],
+    () => {
+      udp_connect_to("handheld", 8090)
+      scenario()
+    },
+  )
+}
+
+// Sends a datagram, and returns the reply, or an empty text if there's none.
+fn send(datagram: [u8]) -> Text { write_bytes("handheld", datagram, 1s).bytes().utf8_lossy() }
+
+// Expects the server to refuse these files, and returns what it says.
+fn refusal(edition: Str) -> Text {
+  var message = ""
+  scenarios.run(main, autostart: false, files: [("edition.json", edition)], () => {
+    ended = run_command(arguments)
+    expect ended.exit_code == 2
+    message = ended.stderr
+  })
+
+  message
+}
+
+test "a handheld gets a section's wording" {
+  with_server(() => {
+    expect send("CITE 305.4 2018-01-01\n") == """
+      WORDING 305.4 2018-01-01
+      status: in-force
+
+      Freezing.
+      Pipe shall be 12 inches below grade.
+
+      """
+  })
+}
+
+test "there's no wording for an unknown number, or for a date before the edition" {
+  with_server(() => {
+    expect send("CITE 305.5 2018-01-01").contains("status: no-such-section\n")
+    expect send("CITE 305.4 2017-12-31").contains("status: before-edition\n")
+  })
+}
+
+test "a malformed request gets an error" {
+  with_server(() => {
+    for request in ["305.4", "305.4 2019-02-29", "305.4 2019-01-01 x", "§305.4 2019-01-01"] {
+      expect send("CITE {request}") == "ERROR bad-request\n"
+    }
+  })
+}
+
+test "a datagram that isn't a request gets no reply" {
+  with_server(() => {
+    expect send("ERROR bad-request\n") == ""
+    expect send([0, 1, 0, 0]) == ""
+  })
+}
+
+test "an invalid edition stops the server from starting" {
+  expect refusal(sample_edition.replace("Freezing.", " ")).contains("must be one line")
+}
+
+test "an edition can't use a number twice" {
+  twice =
+    sample_edition.replace(`"sections": [`, `"sections": [{"number": "305.4", "clauses": []},`)
+  expect refusal(twice).contains("two sections numbered 305.4")
+}
+
+test "the server stops cleanly when it's told to" {
+  with_server(() => {
+    since = checkpoint()
+    send_sigterm()
+    expect since.exit_codes() == [0]
+  })
+}

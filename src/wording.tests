@@ -1,0 +1,60 @@
+test "only the target is replaced" {
+  expect replace_target(["Depth.", "Bury it 6 inches deep.", "Mark it."], "6 inches", "1 foot")
+    == ["Depth.", "Bury it 1 foot deep.", "Mark it."]
+}
+
+test "a target may begin or end its clause, or end before punctuation" {
+  expect replace_target(["Steel or copper"], "Steel", "Iron") == ["Iron or copper"]
+  expect replace_target(["Steel or copper"], " or copper", "") == ["Steel"]
+  expect replace_target(["See 604.4, or 605."], "604.4", "1") == ["See 1, or 605."]
+  expect replace_target(["See 604.4, or 605."], "605", "1") == ["See 604.4, or 1."]
+  expect replace_target(["At 49°C—or “less”"], "less", "more") == ["At 49°C—or “more”"]
+}
+
+test "a clause that's left blank is dropped" {
+  expect replace_target(["One.", "Two. ", "Three."], "Two.", "") == ["One.", "Three."]
+}
+
+test "wording that isn't there, exactly and in one clause, is missing" {
+  target = each("lead pipe", "steel pipe", "Steel  pipe", "pipe Copper")
+  expect replace_target(["Steel pipe", "Copper pipe"], Line(target), "x") fails :missing
+  expect replace_target([], "pipe", "x") fails :missing
+}
+
+test "part of a word or a number isn't a match" {
+  (clause, target) = each(
+    ("16 inches", "6 inches"),
+    ("2.5 feet", "5 feet"),
+    ("a .5 inch gap", "5 inch"),
+    ("Section 604.4", "Section 604"),
+    ("1,500 watts", "500 watts"),
+    ("3/4 inch", "4 inch"),
+    ("1-1/2 inch", "1/2 inch"),
+    ("1 1/2 inch", "1/2 inch"),
+    ("at least 1½ inches", "at least 1"),
+    ("non-metallic", "metallic"),
+    ("ungrounded", "grounded"),
+    ("the owner’s", "the owner"),
+    ("façade", "fa"),
+  )
+  expect replace_target([Line(clause)], Line(target), "x") fails :missing
+}
+
+test "part of a number doesn't make a real match ambiguous" {
+  expect replace_target(["16 inches or 6 inches"], "6 inches", "8 inches")
+    == ["16 inches or 8 inches"]
+}
+
+test "wording that's there twice is ambiguous, even if the two overlap" {
+  expect replace_target(["Steel pipe", "Copper pipe"], "pipe", "x") fails :ambiguous
+  expect replace_target(["no no no"], "no no", "x") fails :ambiguous
+}
+
+test "new clauses go after the one that holds the target" {
+  expect insert_clauses(["A b c.", "D."], "b", ["X.", "Y."]) == ["A b c.", "X.", "Y.", "D."]
+  expect insert_clauses(["A b c.", "D."], "e", ["X."]) fails :missing
+}
+
+test "a whole clause can always be quoted" (clause: Line, replacement: Line) {
+  expect replace_target([clause], clause, replacement) == [replacement]
+}

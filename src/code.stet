@@ -1,29 +1,147 @@
 // The building code, and what it said on a given date.
+//
+// Every amendment is applied once, when the server starts. That only ever adds to two lists, and
+// dates what it adds, so a lookup for an earlier date passes over it.
 import time { Date }
-import ./edition { Edition, Line, Number, Section }
+import ./amendment { Amendment, Clauses, Edit, NewClauses, NewNumber, Problem, Target }
+import ./edition { Edition, Line, Number }
+import ./wording { insert_clauses, replace_target }
 
-pub type Code { pub readonly title: Line, pub readonly effective: Date, sections: List<Section> }
+// A section keeps its id when it's renumbered. It's the position of the section's first version.
+pub type SectionId = distinct Size
 
-pub type InvalidCode = repeated_number(Number)
+// A section as it stood from one date until its next version. A deleted one has no clauses.
+pub data Version { id: SectionId, since: Date, number: Number, clauses: Frozen<List<Line>>? }
+
+// What became of an amendment.
+pub data Entry {
+  amendment: Amendment,
+  section: SectionId?,  // the section that it was taken to mean
+  number: Number,       // that section's number at the time, or else the number that it gave
+  problem: Problem?,
+}
+
+pub data Finding { version: Version?, history: List<Entry> }
+
+pub type Code {
+  pub readonly title: Line,
+  pub readonly effective: Date,
+  versions: List<Version> = [],
+  pub readonly history: List<Entry> = [],
+}
+
+pub type InvalidCode = repeated_number(Number) | older_than_edition(ordinance: Line)
 
 InvalidCode is Shown {
   fn text(self) -> LogLine {
     match self {
       :repeated_number(number) => "the edition has two sections numbered {number}"
+      :older_than_edition(ordinance) => "ordinance {ordinance} takes effect before the edition does"
     }
   }
 }
 
-pub fn Code.new(edition: Edition) -> Code fails InvalidCode {
-  var numbers = Set<Text>()
+// Amendments apply in the order that they took effect, and on one day in the order that they're
+// given.
+pub fn Code.new(edition: Edition, amendments: [Amendment]) -> Code fails InvalidCode {
+  var code = Code { title: edition.title, effective: edition.effective }, numbers = Set<Text>()
   for section in edition.sections {
     if not numbers.add(section.number) { fail :repeated_number(section.number) }
+    code.versions.push(Version {
+      id: SectionId(code.versions.size),
+      since: edition.effective,
+      number: section.number,
+      clauses: Frozen.of(section.clauses),
+    })
   }
 
-  Code { title: edition.title, effective: edition.effective, sections: edition.sections }
+  for amendment in amendments.sorted_by(amendment => amendment.effective) {
+    if amendment.effective < edition.effective { fail :older_than_edition(amendment.ordinance) }
+    code.apply(amendment)
+  }
+
+  code
 }
 
-pub fn Code.look_up(self, number: Str, date: Date) -> read Section? {
-  if date < @effective { return none }
-  @sections.first_where(section => section.number == number)
+fn Code.apply(edit self, amendment: Amendment) {
+  subject = @subject_of(amendment)
+  entry = Entry {
+    amendment,
+    section: subject?.id,
+    number: subject?.number else amendment.section,
+    problem: none,
+  }
+
+  version = @amended(subject, amendment) catch problem {
+    return @history.push(Entry { ..entry, problem })
+  }
+
+  @history.push(Entry { ..entry, section: version.id })
+  @versions.push(version)
+}
+
+// An amendment may call a section by an old number, just as an inspector may. But a section that's
+// added has nothing to do with one that used to have its number.
+fn Code.subject_of(self, amendment: Amendment) -> Version? {
+  if amendment.change is :add_section(_) {
+    @holder(amendment.section, amendment.effective)
+  } else {
+    @find(amendment.section, amendment.effective)
+  }
+}
+
+fn Code.amended(self, subject: Version?, amendment: Amendment) -> Version fails Problem {
+  since = amendment.effective
+  if subject is none and amendment.change is :add_section(Clauses { clauses: added }) {
+    id = SectionId(@versions.size)
+    return Version { id, since, number: amendment.section, clauses: Frozen.of(added) }
+  }
+
+  version = Version { ..(subject else fail :no_such_section), since }
+  clauses = (version.clauses else fail :section_deleted).value
+  reworded = match amendment.change {
+    :add_section(_) => fail :number_taken
+    :delete_section => return Version { ..version, clauses: none }
+    :renumber(NewNumber { to }) => {
+      if @holder(to, since) is not none { fail :number_taken }
+      return Version { ..version, number: to }
+    }
+    :replace_section(Clauses { clauses: added }) => added
+    :insert_before(Edit { target, wording }) => replace_target(clauses, target, wording + target)
+    :insert_after(Edit { target, wording }) => replace_target(clauses, target, target + wording)
+    :insert_clauses(NewClauses { after, clauses: added }) => insert_clauses(clauses, after, added)
+    :delete(Target { target }) => replace_target(clauses, target, "")
+    :replace(Edit { target, wording }) => replace_target(clauses, target, wording)
+  }
+
+  Version { ..version, clauses: Frozen.of(reworded) }
+}
+
+// Finds the last section to have had this number, as it stood on `date`, whatever its number by
+// then.
+fn Code.find(self, number: Str, date: Date) -> Version? {
+  named = try @versions.last_where(version => version.since <= date and version.number == number)
+  @versions.last_where(version => version.since <= date and version.id == named.id)
+}
+
+// Finds the section that was in force under this very number.
+fn Code.holder(self, number: Str, date: Date) -> Version? {
+  version = try @find(number, date)
+  if version.number == number and version.clauses is not none { version } else { none }
+}
+
+// Besides the section's own amendments, someone who asks for a number needs to hear of any that
+// gave that number and failed, and of what became of the sections that had it before.
+fn Entry.concerns(self, number: Str, section: SectionId?) -> Bool {
+  if section is not none and @section == section { return true }
+  if @problem is not none { return @amendment.section == number }
+  @number == number and @amendment.change is :renumber(_) | :delete_section
+}
+
+pub fn Code.look_up(self, number: Str, date: Date) -> Finding {
+  version = @find(number, date)
+  history = @history.filter(
+    entry => entry.amendment.effective <= date and entry.concerns(number, version?.id)
+  )
+  Finding { version, history }
 }

@@ -1,4 +1,4 @@
-// wording --listen HOST:PORT --edition FILE
+// wording --listen HOST:PORT --edition FILE --amendments FILE
 //
 // A UDP server that tells an inspector the building code text that governs a permit. It reads its
 // files once, and keeps nothing between requests, so a handheld that hears nothing just asks again.
@@ -9,18 +9,31 @@ import net
 import serving
 import settings
 import tasks
+import ./amendment { Amendment }
+import ./answer
 import ./code { Code }
 import ./edition { Edition }
 import ./protocol
 
 data Options is cli.Cli {
-  listen: net.Address,  // where handhelds send their requests
-  edition: cli.File,    // the edition of the code, as JSON
+  listen: net.Address,   // where handhelds send their requests
+  edition: cli.File,     // the edition of the code, as JSON
+  amendments: cli.File,  // the city's amendments, as JSON
 }
 
 data Datagram { sender: net.Peer, bytes: List<u8> }
 
-fn load_code(options: Options) -> Code { Code(settings.json_file<Edition>(options.edition.path())) }
+fn load_code(options: Options) -> Code {
+  code = Code(
+    settings.json_file<Edition>(options.edition.path()),
+    settings.json_file<List<Amendment>>(options.amendments.path()),
+  )
+  for entry in code.history {
+    if entry.problem is not none { Log.line("{answer.history_line(entry)}") }
+  }
+
+  code
+}
 
 fn next_datagram(socket: net.Socket) -> tasks.Next<Datagram> {
   var bytes = List<u8>()

@@ -3,7 +3,7 @@ import server/scenarios { checkpoint, run_command, send_sigterm, udp_connect_to,
 
 with scenarios
 
-const arguments = "--listen 127.0.0.1:8090 --edition edition.json"
+const arguments = "--listen 127.0.0.1:8090 --edition edition.json --amendments amendments.json"
 
 const sample_edition = """
   \{"title": "Model Code 2018", "effective": "2018-01-01", "sections": [
@@ -11,25 +11,29 @@ const sample_edition = """
   ]}
   """
 
-fn with_server(edition: Str = sample_edition, scenario: fn()) {
-  scenarios.run(
-    main,
-    settings: arguments.words().list(),
-    files: [("edition.json", edition)],
-    () => {
-      udp_connect_to("handheld", 8090)
-      scenario()
-    },
-  )
+const sample_amendments = """
+  [\{"ordinance": "19-14", "effective": "2019-07-01", "section": "305.4",
+    "change": \{"action": "replace", "target": "12 inches", "wording": "18 inches"}},
+   \{"ordinance": "21-3", "effective": "2021-02-01", "section": "305.4",
+    "change": \{"action": "delete", "target": "12 inches"}}]
+  """
+
+fn with_server(edition: Str = sample_edition, amendments: Str = sample_amendments, scenario: fn()) {
+  files = [("edition.json", edition.bytes), ("amendments.json", amendments.bytes)]
+  scenarios.run(main, settings: arguments.words().list(), files: files, () => {
+    udp_connect_to("handheld", 8090)
+    scenario()
+  })
 }
 
 // Sends a datagram, and returns the reply, or an empty text if there's none.
 fn send(datagram: [u8]) -> Text { write_bytes("handheld", datagram, 1s).bytes().utf8_lossy() }
 
 // Expects the server to refuse these files, and returns what it says.
-fn refusal(edition: Str) -> Text {
+fn refusal(edition: Str, amendments: Str = sample_amendments) -> Text {
+  files = [("edition.json", edition.bytes), ("amendments.json", amendments.bytes)]
   var message = ""
-  scenarios.run(main, autostart: false, files: [("edition.json", edition)], () => {
+  scenarios.run(main, autostart: false, files: files, () => {
     ended = run_command(arguments)
     expect ended.exit_code == 2
     message = ended.stderr
@@ -38,16 +42,31 @@ fn refusal(edition: Str) -> Text {
   message
 }
 
-test "a handheld gets a section's wording" {
+test "a handheld gets the wording and the history for its permit's date" {
   with_server(() => {
-    expect send("CITE 305.4 2018-01-01\n") == """
-      WORDING 305.4 2018-01-01
+    expect send("CITE 305.4 2020-05-03\n") == """
+      WORDING 305.4 2020-05-03
       status: in-force
+      section: 305.4
+      number-reused: no
+      unapplied: 0
 
       Freezing.
-      Pipe shall be 12 inches below grade.
+      Pipe shall be 18 inches below grade.
+
+      Edition: Model Code 2018, in force from 2018-01-01
+      2019-07-01 Ordinance 19-14: in 305.4, replace "12 inches" with "18 inches"
 
       """
+  })
+}
+
+test "an amendment whose target is missing is reported to the handheld and to the operator" {
+  with_server(() => {
+    warning = "Ordinance 21-3: NOT APPLIED, as its target wording was missing: in 305.4, delete"
+    reply = send("CITE 305.4 2021-02-01")
+    expect reply.contains("unapplied: 1\n") and reply.contains(warning)
+    expect scenarios.Checkpoint {}.was_logged(warning)
   })
 }
 
@@ -81,6 +100,13 @@ test "an edition can't use a number twice" {
   twice =
     sample_edition.replace(`"sections": [`, `"sections": [{"number": "305.4", "clauses": []},`)
   expect refusal(twice).contains("two sections numbered 305.4")
+}
+
+test "an amendment that's misspelled stops the server from starting" {
+  expect refusal(sample_edition, sample_amendments.replace(`"delete"`, `"remove"`))
+    .contains("change must be")
+  expect refusal(sample_edition, sample_amendments.replace(`"target"`, `"where"`))
+    .contains(":2: the name at column 35 isn't allowed")
 }
 
 test "the server stops cleanly when it's told to" {

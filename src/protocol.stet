@@ -1,5 +1,6 @@
 // Turns a request's datagram into its reply's. README.md describes both.
 import time { Date }
+import ./answer
 import ./code { Code }
 import ./edition { Number }
 
@@ -14,12 +15,21 @@ fn parse_request(arguments: [u8]) -> Request? {
   Request { number: try Number.of(number), date: try Date.parse(date) }
 }
 
+fn yes_or_no(fact: Bool) -> Str {
+  if fact { "yes" } else { "no" }
+}
+
 fn answer_request(code: Code, request: Request) -> Text {
-  heading = "WORDING {request.number} {request.date}\n"
-  if request.date < code.effective { return "{heading}status: before-edition\n\n" }
-  section =
-    code.look_up(request.number, request.date) else return "{heading}status: no-such-section\n\n"
-  "{heading}status: in-force\n\n{section.clauses.join("\n")}\n"
+  whole = answer.assemble(code, request.number, request.date)
+  """
+    WORDING {request.number} {request.date}
+    status: {whole.status.label}
+    section: {whole.section}
+    number-reused: {yes_or_no(whole.is_reused)}
+    unapplied: {whole.unapplied}
+
+    {whole.text}
+    """
 }
 
 // Only a request gets a reply. Two servers that replied to each other's errors would never stop.

@@ -1,10 +1,9 @@
 // Finds the wording that an amendment quotes, and edits the clauses around it.
 import unicode
+import ./amendment { Problem }
 import ./edition { Line }
 
 const digits = ascii_set("0123456789")
-
-pub type TargetProblem = missing | ambiguous
 
 // Where some wording is: in which clause, and at which of that clause's bytes.
 data Place { clause: Size, start: Size }
@@ -61,22 +60,21 @@ fn is_quoted_at(clause: Str, target: Str, start: Size) -> Bool {
     and not is_inside_word(clause, start + target.size)
 }
 
-fn locate(clauses: [Line], target: Line) -> Place fails TargetProblem {
+fn locate(clauses: [Line], target: Line) -> Place fails Problem {
   var found: Place? = none
   for index, clause in clauses {
     for start in 0..clause.size {
       if not is_quoted_at(clause, target, start) { continue }
-      if found is not none { fail :ambiguous }
+      if found is not none { fail :target_ambiguous }
       found = Place { clause: index, start }
     }
   }
 
-  found else fail :missing
+  found else fail :target_missing
 }
 
 // Puts `replacement` exactly where `target` is. A clause that's left blank is dropped.
-pub fn replace_target(clauses: [Line], target: Line, replacement: Str) -> List<Line>
-    fails TargetProblem {
+pub fn replace_target(clauses: [Line], target: Line, replacement: Str) -> List<Line> fails Problem {
   require not replacement.has_controls()
 
   Place { clause: index, start } = locate(clauses, target)
@@ -86,9 +84,8 @@ pub fn replace_target(clauses: [Line], target: Line, replacement: Str) -> List<L
   clauses[..index] + kept + clauses[index + 1..]
 }
 
-// Puts new clauses after the one that holds `target`.
-pub fn insert_clauses(clauses: [Line], target: Line, added: [Line]) -> List<Line>
-    fails TargetProblem {
-  next = locate(clauses, target).clause + 1
+// Puts new clauses after the one that holds the wording `after`, or else at the end.
+pub fn insert_clauses(clauses: [Line], after: Line?, added: [Line]) -> List<Line> fails Problem {
+  next = if after is some(target) { locate(clauses, target).clause + 1 } else { clauses.size }
   clauses[..next] + added + clauses[next..]
 }

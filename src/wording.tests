@@ -17,8 +17,8 @@ test "a clause that's left blank is dropped" {
 
 test "wording that isn't there, exactly and in one clause, is missing" {
   target = each("lead pipe", "steel pipe", "Steel  pipe", "pipe Copper")
-  expect replace_target(["Steel pipe", "Copper pipe"], Line(target), "x") fails :missing
-  expect replace_target([], "pipe", "x") fails :missing
+  expect replace_target(["Steel pipe", "Copper pipe"], Line(target), "x") fails :target_missing
+  expect replace_target([], "pipe", "x") fails :target_missing
 }
 
 test "part of a word or a number isn't a match" {
@@ -37,7 +37,7 @@ test "part of a word or a number isn't a match" {
     ("the owner’s", "the owner"),
     ("façade", "fa"),
   )
-  expect replace_target([Line(clause)], Line(target), "x") fails :missing
+  expect replace_target([Line(clause)], Line(target), "x") fails :target_missing
 }
 
 test "part of a number doesn't make a real match ambiguous" {
@@ -46,13 +46,13 @@ test "part of a number doesn't make a real match ambiguous" {
 }
 
 test "wording that's there twice is ambiguous, even if the two overlap" {
-  expect replace_target(["Steel pipe", "Copper pipe"], "pipe", "x") fails :ambiguous
-  expect replace_target(["no no no"], "no no", "x") fails :ambiguous
+  expect replace_target(["Steel pipe", "Copper pipe"], "pipe", "x") fails :target_ambiguous
+  expect replace_target(["no no no"], "no no", "x") fails :target_ambiguous
 }
 
 test "new clauses go after the one that holds the target" {
   expect insert_clauses(["A b c.", "D."], "b", ["X.", "Y."]) == ["A b c.", "X.", "Y.", "D."]
-  expect insert_clauses(["A b c.", "D."], "e", ["X."]) fails :missing
+  expect insert_clauses(["A b c.", "D."], "e", ["X."]) fails :target_missing
 }
 
 test "a whole clause can always be quoted" (clause: Line, replacement: Line) {

@@ -1,0 +1,60 @@
+// Writes out the whole answer for a section: its wording, a blank line, and its history.
+import time { Date }
+import ./code { Code, Entry, Finding }
+import ./edition { Number }
+
+pub table Status  | label: Str {
+  in_force        | "in-force"
+  deleted         | "deleted"
+  no_such_section | "no-such-section"
+  before_edition  | "before-edition"
+}
+
+pub data Answer {
+  status: Status,
+  section: Number,  // the section's number on the date, or else the one that was asked for
+  is_reused: Bool,  // whether another section had the number that was asked for
+  unapplied: Size,  // how many amendments in the history couldn't be applied
+  text: Text,
+}
+
+pub fn history_line(entry: Entry) -> Text {
+  amendment = entry.amendment
+  var line = "{amendment.effective} Ordinance {amendment.ordinance}: "
+  if entry.problem is some(problem) { line.add("NOT APPLIED, as {problem.reason}: ") }
+  line.add(amendment.instruction())
+  if entry.number != amendment.section { line.add(" (by then it was {entry.number})") }
+  line
+}
+
+fn is_about_another_section(entry: Entry, finding: Finding) -> Bool {
+  entry.section is not none and entry.section != finding.version?.id
+}
+
+fn status_of(code: Code, finding: Finding, date: Date) -> Status {
+  if date < code.effective { return :before_edition }
+  version = finding.version else return :no_such_section
+  if version.clauses is none { :deleted } else { :in_force }
+}
+
+pub fn assemble(code: Code, number: Number, date: Date) -> Answer {
+  finding = code.look_up(number, date)
+  var text = ""
+  if finding.version?.clauses is some(clauses) {
+    for clause in clauses.value { text.add("{clause}\n") }
+  }
+
+  text.add("\nEdition: {code.title}, in force from {code.effective}\n")
+  for entry in finding.history {
+    note = if is_about_another_section(entry, finding) { " (a different section)" } else { "" }
+    text.add("{history_line(entry)}{note}\n")
+  }
+
+  Answer {
+    status: status_of(code, finding, date),
+    section: finding.version?.number else number,
+    is_reused: finding.history.any(entry => is_about_another_section(entry, finding)),
+    unapplied: finding.history.count(entry => entry.problem is not none),
+    text,
+  }
+}

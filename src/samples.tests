@@ -1,0 +1,37 @@
+// Short ways for tests to write an edition and its amendments.
+import time { Date }
+import ./amendment { Amendment, Change, Clauses, Edit, NewNumber }
+import ./code { Code }
+import ./edition { Edition, Line, Number, Section }
+
+pub fn date(text: Str) -> Date { Date.parse(text) else panic("a test's date is valid") }
+
+// Each section is its number and its clauses, one on each line.
+pub fn edition_of(sections: [(Str, Str)]) -> Edition {
+  Edition {
+    title: "Model Code",
+    effective: date("2018-01-01"),
+    sections: sections.map(((number, text)) => Section {
+      number: Number(number),
+      clauses: lines(text),
+    }),
+  }
+}
+
+pub fn lines(text: Str) -> List<Line> { text.lines().map(line => Line(line)) }
+
+pub fn code_of(sections: [(Str, Str)], amendments: [Amendment]) -> Code {
+  Code(edition_of(sections), amendments)
+}
+
+pub fn amend(effective: Str, section: Str, change: Change) -> Amendment {
+  Amendment { ordinance: "7", effective: date(effective), section: Number(section), change }
+}
+
+pub fn replacing(target: Str, wording: Str) -> Change {
+  :replace(Edit { target: Line(target), wording: Line(wording) })
+}
+
+pub fn adding(text: Str) -> Change { :add_section(Clauses { clauses: lines(text) }) }
+
+pub fn renumbering(to: Str) -> Change { :renumber(NewNumber { to: Number(to) }) }

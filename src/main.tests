@@ -1,5 +1,7 @@
 // These tests run the real main on a simulated network and clock.
+import tasks
 import server/scenarios { checkpoint, run_command, send_sigterm, udp_connect_to, write_bytes }
+import ./samples { body, field }
 
 with scenarios
 
@@ -27,7 +29,15 @@ fn with_server(edition: Str = sample_edition, amendments: Str = sample_amendment
 }
 
 // Sends a datagram, and returns the reply, or an empty text if there's none.
-fn send(datagram: [u8]) -> Text { write_bytes("handheld", datagram, 1s).bytes().utf8_lossy() }
+fn send(datagram: [u8], from: Str = "handheld") -> Text {
+  write_bytes(from, datagram, 1s).bytes().utf8_lossy()
+}
+
+fn restart_with(amendments: Str) {
+  send_sigterm()
+  scenarios.write_file("amendments.json", amendments)
+  scenarios.start(arguments.words().map(word => Text(word)))
+}
 
 // Expects the server to refuse these files, and returns what it says.
 fn refusal(edition: Str, amendments: Str = sample_amendments) -> Text {
@@ -50,6 +60,9 @@ test "a handheld gets the wording and the history for its permit's date" {
       section: 305.4
       number-reused: no
       unapplied: 0
+      digest: 52ac009be5154f81
+      part: 1/1
+      clause-continues: no
 
       Freezing.
       Pipe shall be 18 inches below grade.
@@ -107,6 +120,39 @@ test "an amendment that's misspelled stops the server from starting" {
     .contains("change must be")
   expect refusal(sample_edition, sample_amendments.replace(`"target"`, `"where"`))
     .contains(":2: the name at column 35 isn't allowed")
+}
+
+const long_clause = "{"Pipe shall be sleeved. ".repeat(20)}See below."
+
+fn long_edition() -> Text {
+  sample_edition.replace("Freezing.", "{long_clause}\", \"{long_clause}")
+}
+
+test "handhelds that ask at once each get their own part" {
+  with_server(long_edition(), scenario: () => {
+    digest = field(send("CITE 305.4 2018-01-01"), "digest")
+    replies = simulate(only: [], () => tasks.map_index(4, i => {
+      udp_connect_to("handheld-{i}", 8090)
+      send("CITE 305.4 2018-01-01 {i % 2 + 1} {digest}", from: "handheld-{i}")
+    }))
+
+    expect replies.map(reply => field(reply, "part")) == ["1/2", "2/2", "1/2", "2/2"]
+    expect body(replies[0]) == "{long_clause}\n"
+  })
+}
+
+test "a part can be fetched after a restart, unless the answer has changed" {
+  with_server(long_edition(), scenario: () => {
+    request = "CITE 305.4 2020-01-01 2 {field(send("CITE 305.4 2020-01-01"), "digest")}"
+    second_part = send(request)
+    expect field(second_part, "part") == "2/2"
+
+    restart_with(sample_amendments.replace("21-3", "21-4"))  // This one is later than the permit.
+    expect send(request) == second_part
+
+    restart_with(sample_amendments.replace("18 inches", "24 inches"))
+    expect send(request) == "ERROR changed 305.4 2020-01-01\n"
+  })
 }
 
 test "the server stops cleanly when it's told to" {

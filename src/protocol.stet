@@ -1,34 +1,55 @@
 // Turns a request's datagram into its reply's. README.md describes both.
+import codec
+import sha256
 import time { Date }
-import ./answer
+import ./answer { Answer }
 import ./code { Code }
 import ./edition { Number }
+import ./parts
 
 pub const max_datagram_size = 1200  // This crosses nearly any network in one piece.
 
 const request_prefix = "CITE "
 
-data Request { number: Number, date: Date }
+// A later part is asked for with the answer's digest. If the server has been restarted with other
+// files meanwhile, that keeps the parts of two different answers from being joined.
+data Request { number: Number, date: Date, part: Int = 1, digest: Text? = none }
 
 fn parse_request(arguments: [u8]) -> Request? {
-  [number, date] = (try arguments.utf8()).words().list()[..] else return none
-  Request { number: try Number.of(number), date: try Date.parse(date) }
+  words = (try arguments.utf8()).words().list()
+  [number, date, ..] = words[..] else return none
+  request = Request { number: try Number.of(number), date: try Date.parse(date) }
+  match words[2..] {
+    [] => request
+    [part, digest] => Request { ..request, part: try part.parse_digits(10), digest }
+    else => none
+  }
 }
+
+fn digest_of(text: Str) -> Text { codec.hex(sha256.sha256(text)[..8]) }
 
 fn yes_or_no(fact: Bool) -> Str {
   if fact { "yes" } else { "no" }
 }
 
-fn answer_request(code: Code, request: Request) -> Text {
-  whole = answer.assemble(code, request.number, request.date)
+fn render_part(request: Request, whole: Answer) -> Text {
+  asked = "{request.number} {request.date}"
+  digest = digest_of(whole.text)
+  if request.digest is some(expected) and expected != digest { return "ERROR changed {asked}\n" }
+
+  bodies = parts.split(whole.text)
+  body = bodies.get(request.part - 1) else return "ERROR no-such-part {asked}\n"
   """
-    WORDING {request.number} {request.date}
+    WORDING {asked}
     status: {whole.status.label}
     section: {whole.section}
     number-reused: {yes_or_no(whole.is_reused)}
     unapplied: {whole.unapplied}
+    digest: {digest}
+    part: {request.part}/{bodies.size}
+    clause-continues: {yes_or_no(not body.ends_with("\n"))}
 
-    {whole.text}
+    {body}
     """
 }
 
@@ -36,5 +57,5 @@ fn answer_request(code: Code, request: Request) -> Text {
 pub fn reply_to(code: Code, datagram: [u8]) -> Text? {
   arguments = try datagram.strip_prefix(request_prefix)
   request = parse_request(arguments) else return "ERROR bad-request\n"
-  answer_request(code, request)
+  render_part(request, answer.assemble(code, request.number, request.date))
 }

@@ -35,3 +35,11 @@ pub fn replacing(target: Str, wording: Str) -> Change {
 pub fn adding(text: Str) -> Change { :add_section(Clauses { clauses: lines(text) }) }
 
 pub fn renumbering(to: Str) -> Change { :renumber(NewNumber { to: Number(to) }) }
+
+// Returns the value of a line in a reply's header.
+pub fn field(reply: Str, name: Str) -> Text {
+  header = reply.cut_text("\n\n").0
+  (header.cut_text("\n{name}: ").1 else panic("the header has no {name}")).cut('\n').0
+}
+
+pub fn body(reply: Str) -> Text { reply.cut_text("\n\n").1 else panic("the reply has no body") }

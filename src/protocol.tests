@@ -1,0 +1,35 @@
+import ./samples { body, code_of, field }
+
+fn ask(code: Code, arguments: Str) -> Text {
+  reply_to(code, "CITE {arguments}") else panic("a request gets a reply")
+}
+
+// Fetches every part of section 1, as a handheld would.
+fn fetch_parts(code: Code) -> List<Text> {
+  first = ask(code, "1 2020-01-01")
+  count = field(first, "part").cut('/').1?.to_int() else panic("a part says how many there are")
+  [first]
+    + List.filled_by(count - 1, i => ask(code, "1 2020-01-01 {i + 2} {field(first, "digest")}"))
+}
+
+test "the replies' bodies join into the text, and say when they end inside a clause" {
+  text = "Scope.\n{"Pipe shall be sleeved. ".repeat(40)}\nTest it.\n"
+  replies = fetch_parts(code_of([("1", text)], []))
+  expect replies.map(reply => field(reply, "part")) == ["1/3", "2/3", "3/3"]
+  expect replies.map(reply => field(reply, "clause-continues")) == ["no", "yes", "no"]
+  expect replies.map(reply => body(reply)).join("")
+    == "{text}\nEdition: Model Code, in force from 2018-01-01\n"
+}
+
+test "a part has to exist, and to be asked for with the answer's digest" {
+  code = code_of([("1", "Scope.")], [])
+  first = ask(code, "1 2020-01-01")
+  digest = field(first, "digest")
+  expect ask(code, "1 2020-01-01 1 {digest}") == first
+  expect ask(code, "1 2020-01-01 {each(0, 2, Int.max_value())} {digest}")
+    == "ERROR no-such-part 1 2020-01-01\n"
+  expect ask(code, "1 2020-01-01 1 0123") == "ERROR changed 1 2020-01-01\n"
+  expect ask(code, "1 2020-01-01 1") == "ERROR bad-request\n"
+  expect ask(code, "1 2020-01-01 {each("-1", "99999999999999999999")} {digest}")
+    == "ERROR bad-request\n"
+}

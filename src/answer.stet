@@ -1,7 +1,8 @@
 // Writes out the whole answer for a section: its wording, a blank line, and its history.
 import time { Date }
 import ./code { Code, Entry, Finding }
-import ./edition { Number }
+import ./edition { Line, Number }
+import ./exceptions
 
 pub table Status  | label: Str {
   in_force        | "in-force"
@@ -16,6 +17,7 @@ pub data Answer {
   is_reused: Bool,  // whether another section had the number that was asked for
   unapplied: Size,  // how many amendments in the history couldn't be applied
   text: Text,
+  exceptions_end: Size,  // where in the text the last exception ends, or 0 if there's none
 }
 
 pub fn history_line(entry: Entry) -> Text {
@@ -37,13 +39,16 @@ fn status_of(code: Code, finding: Finding, date: Date) -> Status {
   if version.clauses is none { :deleted } else { :in_force }
 }
 
+fn wording_text(clauses: [Line]) -> Text {
+  var text = ""
+  for clause in clauses { text.add("{clause}\n") }
+  text
+}
+
 pub fn assemble(code: Code, number: Number, date: Date) -> Answer {
   finding = code.look_up(number, date)
-  var text = ""
-  if finding.version?.clauses is some(clauses) {
-    for clause in clauses.value { text.add("{clause}\n") }
-  }
-
+  clauses = finding.clauses()
+  var text = wording_text(clauses)
   text.add("\nEdition: {code.title}, in force from {code.effective}\n")
   for entry in finding.history {
     note = if is_about_another_section(entry, finding) { " (a different section)" } else { "" }
@@ -56,5 +61,6 @@ pub fn assemble(code: Code, number: Number, date: Date) -> Answer {
     is_reused: finding.history.any(entry => is_about_another_section(entry, finding)),
     unapplied: finding.history.count(entry => entry.problem is not none),
     text,
+    exceptions_end: wording_text(clauses[..exceptions.clauses_to_read(clauses)]).size,
   }
 }

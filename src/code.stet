@@ -23,6 +23,11 @@ pub data Entry {
 
 pub data Finding { version: Version?, history: List<Entry> }
 
+// There are none if the section didn't exist, or had been deleted.
+pub fn Finding.clauses(self) -> [Line] {
+  if @version is some(version) and version.clauses is some(clauses) { clauses.value } else { [] }
+}
+
 pub type Code {
   pub readonly title: Line,
   pub readonly effective: Date,

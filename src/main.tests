@@ -63,6 +63,7 @@ test "a handheld gets the wording and the history for its permit's date" {
       digest: 52ac009be5154f81
       part: 1/1
       clause-continues: no
+      exceptions-follow: no
 
       Freezing.
       Pipe shall be 18 inches below grade.

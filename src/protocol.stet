@@ -39,6 +39,7 @@ fn render_part(request: Request, whole: Answer) -> Text {
 
   bodies = parts.split(whole.text)
   body = bodies.get(request.part - 1) else return "ERROR no-such-part {asked}\n"
+  end = bodies[..request.part].sum(sent => sent.size)
   """
     WORDING {asked}
     status: {whole.status.label}
@@ -48,6 +49,7 @@ fn render_part(request: Request, whole: Answer) -> Text {
     digest: {digest}
     part: {request.part}/{bodies.size}
     clause-continues: {yes_or_no(not body.ends_with("\n"))}
+    exceptions-follow: {yes_or_no(end < whole.exceptions_end)}
 
     {body}
     """

@@ -1,4 +1,4 @@
-import ./samples { body, code_of, field }
+import ./samples { amend, body, code_of, field, replacing }
 
 fn ask(code: Code, arguments: Str) -> Text {
   reply_to(code, "CITE {arguments}") else panic("a request gets a reply")
@@ -32,4 +32,32 @@ test "a part has to exist, and to be asked for with the answer's digest" {
   expect ask(code, "1 2020-01-01 1") == "ERROR bad-request\n"
   expect ask(code, "1 2020-01-01 {each("-1", "99999999999999999999")} {digest}")
     == "ERROR bad-request\n"
+}
+
+// Two of these don't fit in one part.
+const filler = "Pipe shall be sleeved. ".repeat(25)
+
+fn warnings(code: Code) -> List<Text> {
+  fetch_parts(code).map(reply => field(reply, "exceptions-follow"))
+}
+
+test "each part before the end of the last exception says that exceptions follow" {
+  expect warnings(code_of([("1", "{filler}\n{filler}")], [])) == ["no", "no"]
+  expect warnings(code_of([("1", "{filler}\n{filler}\n{filler}\nException: Sheds.")], []))
+    == ["yes", "yes", "no"]
+  expect warnings(code_of([("1", "{filler}\n{filler}Except sheds.\n{filler}")], []))
+    == ["yes", "no", "no"]
+}
+
+test "a part that ends inside an exception, or inside a list of them, says that exceptions follow" {
+  expect warnings(code_of([("1", "Except in sheds, {filler}{filler}")], [])) == ["yes", "no"]
+  expect warnings(code_of([("1", "Exceptions:\n1. {filler}\n2. {filler}")], [])) == ["yes", "no"]
+}
+
+test "the warning goes by the amended wording, and not by the history" {
+  added = amend("2019-01-01", "1", replacing("Always.", "Unless buried."))
+  expect warnings(code_of([("1", "{filler}\n{filler}Always.")], [added])) == ["yes", "no"]
+
+  removed = amend("2019-01-01", "1", replacing("Unless buried.", "Always."))
+  expect warnings(code_of([("1", "{filler}\n{filler}Unless buried.")], [removed])) == ["no", "no"]
 }

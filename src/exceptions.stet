@@ -1,0 +1,24 @@
+// Recognizes exceptions by their words, in the amended text, so that an amendment can add or remove
+// one without anyone having to mark it.
+import ./edition { Line }
+
+fn mentions_any(clause: Str, words: [Str]) -> Bool {
+  lower = clause.lower_ascii()
+  words.any(word => lower.contains(word))
+}
+
+fn is_exception(clause: Str) -> Bool { mentions_any(clause, ["except", "exempt", "unless"]) }
+
+// The items under "Exceptions:" or "except as follows" look like any other clause, and nothing
+// marks the last of them.
+fn may_open_list(clause: Str) -> Bool {
+  not clause.trim_end().ends_with(".")
+    or mentions_any(clause, ["exception", "exemption", "follow", "below"])
+}
+
+// Returns how many clauses someone has to read, from the first, to be sure of having seen every
+// exception.
+pub fn clauses_to_read(clauses: [Line]) -> Size {
+  if clauses.any(clause => is_exception(clause) and may_open_list(clause)) { return clauses.size }
+  if clauses.find_last_where(clause => is_exception(clause)) is some(last) { last + 1 } else { 0 }
+}

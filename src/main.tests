@@ -28,9 +28,9 @@ fn with_server(edition: Str = sample_edition, amendments: Str = sample_amendment
   })
 }
 
-// Sends a datagram, and returns the reply, or an empty text if there's none.
-fn send(datagram: [u8], from: Str = "handheld") -> Text {
-  write_bytes(from, datagram, 1s).bytes().utf8_lossy()
+// Pads a request and sends it. Returns the reply, or an empty text if there's none.
+fn send(request: Str, from: Str = "handheld") -> Text {
+  write_bytes(from, request.pad_end(400), 1s).bytes().utf8_lossy()
 }
 
 fn restart_with(amendments: Str) {
@@ -102,7 +102,16 @@ test "a malformed request gets an error" {
 test "a datagram that isn't a request gets no reply" {
   with_server(() => {
     expect send("ERROR bad-request\n") == ""
-    expect send([0, 1, 0, 0]) == ""
+    expect send("\0\u{1}\0\0") == ""
+  })
+}
+
+test "a request has to be from 400 to 1,200 bytes" {
+  with_server(() => {
+    request = "CITE 305.4 2018-01-01"
+    expect write_bytes("handheld", request, 1s).bytes() == "ERROR pad 400\n"
+    expect send(request.pad_end(1201)) == ""
+    expect field(send(request.pad_end(1200)), "status") == "in-force"
   })
 }
 

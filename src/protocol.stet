@@ -9,6 +9,10 @@ import ./parts
 
 pub const max_datagram_size = 1200  // This crosses nearly any network in one piece.
 
+// A sender's address can be forged, so a server that gave long replies to short requests could be
+// used to flood someone else. As in QUIC, a request is padded to a third of the largest reply.
+pub const min_request_size = 400
+
 const request_prefix = "CITE "
 
 // A later part is asked for with the answer's digest. If the server has been restarted with other
@@ -58,6 +62,7 @@ fn render_part(request: Request, whole: Answer) -> Text {
 // Only a request gets a reply. Two servers that replied to each other's errors would never stop.
 pub fn reply_to(code: Code, datagram: [u8]) -> Text? {
   arguments = try datagram.strip_prefix(request_prefix)
+  if datagram.size < min_request_size { return "ERROR pad {min_request_size}\n" }
   request = parse_request(arguments) else return "ERROR bad-request\n"
   render_part(request, answer.assemble(code, request.number, request.date))
 }

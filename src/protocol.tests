@@ -1,7 +1,7 @@
 import ./samples { amend, body, code_of, field, replacing }
 
 fn ask(code: Code, arguments: Str) -> Text {
-  reply_to(code, "CITE {arguments}") else panic("a request gets a reply")
+  reply_to(code, "CITE {arguments}".pad_end(min_request_size)) else panic("a request gets a reply")
 }
 
 // Fetches every part of section 1, as a handheld would.
@@ -60,4 +60,22 @@ test "the warning goes by the amended wording, and not by the history" {
 
   removed = amend("2019-01-01", "1", replacing("Unless buried.", "Always."))
   expect warnings(code_of([("1", "{filler}\n{filler}Unless buried.")], [removed])) == ["no", "no"]
+}
+
+test "a request that's too short is told to pad, in no more than three times its size" {
+  code = code_of([("1", "Scope.")], [])
+  request = each("CITE ", "CITE 1 2020-01-01".pad_end(399))
+  reply = try reply_to(code, request)
+  expect reply == "ERROR pad 400\n" and reply.size <= 3 * request.size
+}
+
+test "the longest number and a full part fit in a datagram" {
+  number = "9".repeat(32)
+  reply = ask(code_of([(number, "a".repeat(5000))], []), "{number} 2020-01-01")
+  expect body(reply).size == 800 and reply.size <= 1200
+}
+
+test "any request gets a reply" (arguments: List<u8>) {
+  datagram = concat(["CITE ", arguments, " ".repeat(min_request_size)])
+  expect reply_to(code_of([("1", "Scope.")], []), datagram) is not none
 }

@@ -3,7 +3,7 @@
 // Every amendment is applied once, when the server starts. That only ever adds to two lists, and
 // dates what it adds, so a lookup for an earlier date passes over it.
 import time { Date }
-import ./amendment { Amendment, Clauses, Edit, NewClauses, NewNumber, Problem, Target }
+import ./amendment { Amendment, Change, Clauses, Edit, NewClauses, NewNumber, Problem, Target }
 import ./edition { Edition, Line, Number }
 import ./wording { insert_clauses, replace_target }
 
@@ -68,7 +68,39 @@ pub fn Code.new(edition: Edition, amendments: [Amendment]) -> Code fails Invalid
   code
 }
 
+spec fn target_of(change: Change) -> Line? {
+  match change {
+    :insert_before(found) | :insert_after(found) | :replace(found) => found.target
+    :insert_clauses(NewClauses { after, .. }) => after
+    :delete(Target { target }) => target
+    :add_section(_) | :replace_section(_) | :delete_section | :renumber(_) => none
+  }
+}
+
 fn Code.apply(edit self, amendment: Amendment) {
+  // An amendment never affects a date before it took effect.
+  claim every number: Number {
+    every date: Date {
+      if date < amendment.effective {
+        identical(@look_up(number, date), (old self).look_up(number, date))
+      }
+    }
+  }
+
+  // Every amendment is recorded, and one that can't be applied changes no section.
+  claim @history.last() is some(last)
+    and last.amendment == amendment
+    and identical(@history, old @history + [last])
+    and (last.problem is none or identical(@versions, old @versions))
+
+  // If its target wording isn't in the section, it's recorded as a failure.
+  claim if target_of(amendment.change) is some(target)
+      and (old self).look_up(amendment.section, amendment.effective)
+        .clauses()
+        .all(clause => not clause.contains(target)) {
+    @history.last() is some(last) and last.problem is not none
+  }
+
   subject = @subject_of(amendment)
   entry = Entry {
     amendment,
@@ -144,6 +176,20 @@ fn Entry.concerns(self, number: Str, section: SectionId?) -> Bool {
 }
 
 pub fn Code.look_up(self, number: Str, date: Date) -> Finding {
+  // Nothing in the answer is later than the date.
+  claim if result.version is some(version) { version.since <= date }
+  claim every entry in result.history { entry.amendment.effective <= date }
+
+  // Whoever asks for a number hears of every failed amendment to that number or to its section.
+  claim every entry in @history {
+    if entry.problem is not none
+        and entry.amendment.effective <= date
+        and (entry.amendment.section == number
+          or (result.version is some(version) and entry.section == version.id)) {
+      result.history.has(entry)
+    }
+  }
+
   version = @find(number, date)
   history = @history.filter(
     entry => entry.amendment.effective <= date and entry.concerns(number, version?.id)

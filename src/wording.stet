@@ -61,6 +61,10 @@ fn is_quoted_at(clause: Str, target: Str, start: Size) -> Bool {
 }
 
 fn locate(clauses: [Line], target: Line) -> Place fails Problem {
+  claim if succeeds {
+    result.clause < clauses.size and appears_at(clauses[result.clause], target, result.start)
+  }
+
   var found: Place? = none
   for index, clause in clauses {
     for start in 0..clause.size {

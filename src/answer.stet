@@ -39,13 +39,24 @@ fn status_of(code: Code, finding: Finding, date: Date) -> Status {
   if version.clauses is none { :deleted } else { :in_force }
 }
 
+spec fn written(clauses: [Line]) -> [u8] { clauses.flat_map(clause => clause.bytes + ['\n']) }
+
 fn wording_text(clauses: [Line]) -> Text {
+  claim result == written(clauses)
+
   var text = ""
   for clause in clauses { text.add("{clause}\n") }
   text
 }
 
 pub fn assemble(code: Code, number: Number, date: Date) -> Answer {
+  // The text begins with all of the wording that was found, and no exception goes past the mark.
+  spec found = code.look_up(number, date).clauses()
+  claim written(found).is_prefix_of(result.text)
+  claim every at, clause in found {
+    if exceptions.is_exception(clause) { written(found[..at + 1]).size <= result.exceptions_end }
+  }
+
   finding = code.look_up(number, date)
   clauses = finding.clauses()
   var text = wording_text(clauses)

@@ -7,7 +7,7 @@ fn mentions_any(clause: Str, words: [Str]) -> Bool {
   words.any(word => lower.contains(word))
 }
 
-fn is_exception(clause: Str) -> Bool { mentions_any(clause, ["except", "exempt", "unless"]) }
+pub fn is_exception(clause: Str) -> Bool { mentions_any(clause, ["except", "exempt", "unless"]) }
 
 // The items under "Exceptions:" or "except as follows" look like any other clause, and nothing
 // marks the last of them.
@@ -19,6 +19,9 @@ fn may_open_list(clause: Str) -> Bool {
 // Returns how many clauses someone has to read, from the first, to be sure of having seen every
 // exception.
 pub fn clauses_to_read(clauses: [Line]) -> Size {
+  claim result <= clauses.size
+  claim every clause in clauses[result..] { not is_exception(clause) }
+
   if clauses.any(clause => is_exception(clause) and may_open_list(clause)) { return clauses.size }
   if clauses.find_last_where(clause => is_exception(clause)) is some(last) { last + 1 } else { 0 }
 }

@@ -37,6 +37,16 @@ fn yes_or_no(fact: Bool) -> Str {
 }
 
 fn render_part(request: Request, whole: Answer) -> Text {
+  // Each part is sent whole, and with a warning unless the handheld then has every exception.
+  spec all = parts.split(whole.text)
+  claim if 1 <= request.part <= all.size
+      and (request.digest is none or request.digest == digest_of(whole.text)) {
+    is_owed = all[..request.part].join("").size < whole.exceptions_end
+    result.ends_with(
+      "exceptions-follow: {if is_owed { "yes" } else { "no" }}\n\n{all[request.part - 1]}"
+    )
+  }
+
   asked = "{request.number} {request.date}"
   digest = digest_of(whole.text)
   if request.digest is some(expected) and expected != digest { return "ERROR changed {asked}\n" }
@@ -61,6 +71,9 @@ fn render_part(request: Request, whole: Answer) -> Text {
 
 // Only a request gets a reply. Two servers that replied to each other's errors would never stop.
 pub fn reply_to(code: Code, datagram: [u8]) -> Text? {
+  claim (result is not none) == datagram.starts_with("CITE ")
+  claim if result is some(reply) { reply.size <= 1200 and reply.size <= 3 * datagram.size }
+
   arguments = try datagram.strip_prefix(request_prefix)
   if datagram.size < min_request_size { return "ERROR pad {min_request_size}\n" }
   request = parse_request(arguments) else return "ERROR bad-request\n"

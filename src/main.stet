@@ -8,6 +8,7 @@ import io
 import net
 import serving
 import settings
+import system
 import tasks
 import ./amendment { Amendment }
 import ./answer
@@ -29,7 +30,7 @@ fn load_code(options: Options) -> Code {
     settings.json_file<List<Amendment>>(options.amendments.path()),
   )
   for entry in code.history {
-    if entry.problem is not none { Log.line("{answer.history_line(entry)}") }
+    if entry.problem is not none { Log.line(system.unquoted_line(answer.history_line(entry))) }
   }
 
   code

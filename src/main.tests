@@ -77,7 +77,7 @@ test "a handheld gets the wording and the history for its permit's date" {
 
 test "an amendment whose target is missing is reported to the handheld and to the operator" {
   with_server(() => {
-    warning = "Ordinance 21-3: NOT APPLIED, as its target wording was missing: in 305.4, delete"
+    warning = "Ordinance 21-3: NOT APPLIED, as its target wording was missing: in 305.4, delete \"12 inches\""
     reply = send("CITE 305.4 2021-02-01")
     expect reply.contains("unapplied: 1\n") and reply.contains(warning)
     expect scenarios.Checkpoint {}.was_logged(warning)

@@ -13,3 +13,11 @@
 4. The parts of a long answer join into exactly the full text, and no clause that fits in a part is cut.
 5. A partial reply always says when exceptions follow.
 6. Nobody can use the server to flood someone else: a reply is never more than three times the size of its request.
+
+## Other rules
+- An amendment may name a section by an old number. It's applied to the section that an inspector would get for that number on that day, and the history gives both numbers.
+- A deleted section's number is free to use again. A section that's added under it is a new one.
+- A clause that an amendment leaves blank is dropped. A section that loses all its clauses that way is still in force, with no wording.
+- Section numbers and targets are compared exactly, including their case.
+- The server refuses to start if the edition uses a number twice, or an amendment takes effect before the edition does.
+- A clause that's too long for a part is cut after a sentence or a semicolon if it can be, or else after a word, or else between characters.

@@ -1,3 +1,92 @@
 # The Wording in Force
 
-A UDP server that tells an inspector the building code text that governs a permit.
+A UDP server that tells an inspector the building code text that governs a permit. It starts from a supplied edition, applies the city's amendments up to the permit's date, follows renumbered sections, and returns the wording with its history.
+
+    stet build
+    tmp/main --listen 127.0.0.1:7400 --edition example/edition.json --amendments example/amendments.json
+
+Then, in bash:
+
+    cite() (
+      exec 3<>/dev/udp/127.0.0.1/7400
+      printf '%-400s' "CITE $*" >&3
+      timeout 2 dd bs=1200 count=1 status=none <&3
+    )
+    cite 305.4 2021-05-03
+    cite 504.7 2021-05-03
+    cite 504.7 2021-05-03 2 ec41cb212c1f7888
+
+The first of those prints:
+
+    WORDING 305.4 2021-05-03
+    status: in-force
+    section: 305.6
+    number-reused: no
+    unapplied: 1
+    digest: 9a79d7e51a0fa063
+    part: 1/1
+    clause-continues: no
+    exceptions-follow: no
+
+    Freezing.
+    Water pipe shall be buried at least 18 inches below grade.
+
+    Edition: Sample Plumbing Code 2018, in force from 2018-01-01
+    2019-07-01 Ordinance 19-14: in 305.4, replace "12 inches" with "18 inches"
+    2020-03-01 Ordinance 20-2: renumber 305.4 as 305.6
+    2021-02-01 Ordinance 21-3: NOT APPLIED, as its target wording was missing: in 305.6, replace "12 inches" with "24 inches"
+
+## The protocol
+A request is one datagram, `CITE NUMBER YYYY-MM-DD`. For a later part, add the part's number and the answer's digest. Pad it with spaces to between 400 and 1,200 bytes, which keeps a forged request from drawing a much larger reply. The server keeps no sessions, so if no reply comes, ask again. Anyone who can reach it may ask, and replies aren't signed.
+
+A reply is one datagram of UTF-8: a line that repeats the number and the date, a header, a blank line, and up to 800 bytes of the answer. The parts join, with nothing between them, into the answer, which is the wording with a clause on each line, a blank line, and the history.
+
+| Header | Meaning |
+|-|-|
+| `status` | `in-force`, `deleted`, `no-such-section` or `before-edition`. Only the first has wording. |
+| `section` | The section's number on that date. A number finds the section that had it then, or else the last one to have had it. |
+| `number-reused` | `yes` if a different section had the number earlier. The history says what became of it. |
+| `unapplied` | How many amendments in the history couldn't be applied. |
+| `digest` | The first 16 hex digits of the whole answer's SHA-256. |
+| `part` | Which part this is, and how many there are. |
+| `clause-continues` | `yes` if this part ends inside a clause, which happens only to a clause that's too long for a part of its own. |
+| `exceptions-follow` | `yes` if a later part has an exception, or the rest of one. |
+
+An exception is a clause that has "except", "exempt" or "unless" in it. If it may open a list, as "Exceptions:" does, the rest of the section counts as exceptions too.
+
+| Error | Meaning |
+|-|-|
+| `ERROR pad 400` | The request was too short. |
+| `ERROR bad-request` | It couldn't be read. |
+| `ERROR no-such-part NUMBER DATE` | The answer has no such part. |
+| `ERROR changed NUMBER DATE` | The answer no longer has that digest, so start again from its first part. |
+
+A datagram that's too long, or doesn't begin with `CITE `, gets no reply.
+
+## The files
+Both are JSON, as in example/, and are read when the server starts. If either is invalid, it says why and exits with 2. A section's number is up to 32 ASCII characters with no spaces, and a clause is one line.
+
+Amendments apply in order of their effective dates, and on one day in the file's order. Each has one of these changes:
+
+| `action` | Other fields | What it does |
+|-|-|-|
+| `insert_before`, `insert_after` | `target`, `wording` | Puts the wording beside the target |
+| `insert_clauses` | `clauses`, and optionally `after` | Adds clauses after the one with the wording `after`, or at the end |
+| `delete` | `target` | Removes the target |
+| `replace` | `target`, `wording` | Puts the wording in the target's place |
+| `add_section`, `replace_section` | `clauses` | Adds a section, or rewrites all of one |
+| `delete_section` | | Repeals the section |
+| `renumber` | `to` | Gives the section a number that isn't in use |
+
+A target has to appear exactly once in its section, within one clause, and as whole words, so "6 inches" isn't found in "16 inches". No spaces are added or removed for you: insert `" or copper"`, with its space. An amendment that can't be applied changes nothing. It's logged at the start, and marked NOT APPLIED in the history.
+
+## What's proved
+- Applying an amendment never changes the wording, number or history that's found for an earlier date.
+- An amendment whose target is nowhere in its section is recorded as failed. One that fails changes no section, and from its date on it's in the history that's found for its number or its section. Writing that history into the reply is only tested.
+- An answer begins with all of the wording that was found. Its parts join into exactly that answer, and a part is sent whole. A part ends inside a clause only if the clause wouldn't fit in one.
+- A part says that exceptions follow whenever a clause with "except", "exempt" or "unless" isn't complete by its end. Counting the items of a list as exceptions is only tested.
+- No reply is over 1,200 bytes, or over three times the size of its request.
+
+These are only tested: what each kind of amendment does, their order, following renumbered sections, matching whole words, reading the files and requests, and the sockets. One test compares the answers for generated amendments with a plain model's.
+
+A test runs the built server with 20,000 sections and 40,000 amendments. At that size it starts in about 3 seconds, takes about 120 MB, and answers in half a millisecond. The time to start grows with the square of the size.

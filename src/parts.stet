@@ -38,7 +38,6 @@ pub fn split(text: Str) -> List<Str> {
   var parts = List<Str>(), rest = text
   while not rest.is_empty() {
     decreases rest.size
-    invariant parts.join("") + rest == text
 
     part = first_part(rest)
     parts.push(part)

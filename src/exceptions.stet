@@ -7,7 +7,14 @@ fn mentions_any(clause: Str, words: [Str]) -> Bool {
   words.any(word => lower.contains(word))
 }
 
-pub fn is_exception(clause: Str) -> Bool { mentions_any(clause, ["except", "exempt", "unless"]) }
+pub fn is_exception(clause: Str) -> Bool {
+  spec lower = clause.lower_ascii()
+  claim if lower.contains("except") or lower.contains("exempt") or lower.contains("unless") {
+    result
+  }
+
+  mentions_any(clause, ["except", "exempt", "unless"])
+}
 
 // The items under "Exceptions:" or "except as follows" look like any other clause, and nothing
 // marks the last of them.

@@ -74,6 +74,13 @@ pub fn reply_to(code: Code, datagram: [u8]) -> Text? {
   claim (result is not none) == datagram.starts_with("CITE ")
   claim if result is some(reply) { reply.size <= 1200 and reply.size <= 3 * datagram.size }
 
+  // A valid request gets the part that it asked for, of the answer for its own number and date.
+  claim if datagram.size >= 400
+      and datagram.strip_prefix("CITE ") is some(rest)
+      and parse_request(rest) is some(asked) {
+    result == render_part(asked, answer.assemble(code, asked.number, asked.date))
+  }
+
   arguments = try datagram.strip_prefix(request_prefix)
   if datagram.size < min_request_size { return "ERROR pad {min_request_size}\n" }
   request = parse_request(arguments) else return "ERROR bad-request\n"

@@ -45,8 +45,12 @@ pub fn split(text: Str) -> List<Str> {
   var parts = List<Str>(), rest = text
   while not rest.is_empty() {
     decreases rest.size
+
+    // `rest` begins where the parts so far end.
     invariant parts.sum(part => part.size) + rest.size == text.size
       and rest == text.bytes[text.size - rest.size..]
+
+    // Adding a part doesn't move the earlier ones.
     invariant every at, part in parts {
       ends_well(part, text, parts[..at].sum(earlier => earlier.size))
     }

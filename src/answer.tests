@@ -47,3 +47,32 @@ test "a deleted section has a history and no wording" {
   expect answer.text.starts_with("\n{edition_line}\n")
   expect answer.text.ends_with("2021-01-01 Ordinance 7: delete section 2\n")
 }
+
+test "each amendment that fails is reported with its own reason" {
+  code = code_of(
+    [("2", "Use brass.")],
+    [
+      amend("2019-01-01", "1", replacing("steel", "iron")),
+      amend("2019-02-01", "1", adding("Use steel pipe and steel straps.")),
+      amend("2019-03-01", "1", replacing("steel", "iron")),
+      amend("2019-04-01", "1", replacing("lead", "iron")),
+      amend("2019-05-01", "1", renumbering("2")),
+      amend("2019-06-01", "1", :delete_section),
+      amend("2019-07-01", "1", replacing("pipe", "tube")),
+    ],
+  )
+  answer = assemble(code, "1", date("2020-01-01"))
+  expect answer.unapplied == 5 and not answer.is_reused
+  expect answer.text == """
+
+    {edition_line}
+    2019-01-01 Ordinance 7: NOT APPLIED, as there was no such section: in 1, replace "steel" with "iron"
+    2019-02-01 Ordinance 7: add section 1
+    2019-03-01 Ordinance 7: NOT APPLIED, as its target wording appeared more than once: in 1, replace "steel" with "iron"
+    2019-04-01 Ordinance 7: NOT APPLIED, as its target wording was missing: in 1, replace "lead" with "iron"
+    2019-05-01 Ordinance 7: NOT APPLIED, as that number was in use: renumber 1 as 2
+    2019-06-01 Ordinance 7: delete section 1
+    2019-07-01 Ordinance 7: NOT APPLIED, as the section had been deleted: in 1, replace "pipe" with "tube"
+
+    """
+}

@@ -1,4 +1,4 @@
-import ./samples { amend, body, code_of, field, replacing }
+import ./samples { adding, amend, body, code_of, field, renumbering, replacing }
 
 fn ask(code: Code, arguments: Str) -> Text {
   reply_to(code, "CITE {arguments}".pad_end(min_request_size)) else panic("a request gets a reply")
@@ -78,4 +78,30 @@ test "the longest number and a full part fit in a datagram" {
 test "any request gets a reply" (arguments: List<u8>) {
   datagram = concat(["CITE ", arguments, " ".repeat(min_request_size)])
   expect reply_to(code_of([("1", "Scope.")], []), datagram) is not none
+}
+
+test "the header gives the section's status on the date" {
+  code =
+    code_of([], [amend("2019-01-01", "1", adding("a")), amend("2020-01-01", "1", :delete_section)])
+  (day, status) = each(
+    ("2017-12-31", "before-edition"),
+    ("2018-01-01", "no-such-section"),
+    ("2019-12-31", "in-force"),
+    ("2020-01-01", "deleted"),
+    ("9999-12-31", "deleted"),
+  )
+  expect field(ask(code, "1 {day}"), "status") == status
+}
+
+test "a reused number says so, and what became of its earlier section, however it changed hands" {
+  (leaving, fate) =
+    each((renumbering("3"), "renumber 1 as 3"), (:delete_section, "delete section 1"))
+  arriving = each(amend("2020-01-01", "1", adding("b")), amend("2020-01-01", "2", renumbering("1")))
+  code = code_of([("1", "a"), ("2", "b")], [amend("2019-01-01", "1", leaving), arriving])
+  expect field(ask(code, "1 2019-12-31"), "number-reused") == "no"
+
+  reply = ask(code, "1 2020-01-01")
+  expect field(reply, "number-reused") == "yes" and field(reply, "unapplied") == "0"
+  expect body(reply).starts_with("b\n")
+  expect body(reply).contains("\n2019-01-01 Ordinance 7: {fate} (a different section)\n")
 }

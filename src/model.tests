@@ -1,10 +1,12 @@
 // Compares the server with a clerk who starts again from the edition for each question, and edits
 // one copy of it by hand. There are few numbers, words and years, so that amendments often collide.
-import ./amendment { Amendment, Edit, Problem, Target }
+import ./amendment { Amendment, Change, Clauses, Edit, NewClauses, Problem, Target }
 import ./answer
 import ./code { Code }
 import ./edition { Line, Number }
-import ./samples { adding, amend, code_of, date, renumbering, replacing }
+import ./samples {
+  adding, amend, body, code_of, date, fetch_parts, field, lines, renumbering, replacing,
+}
 
 type Label = one | two | three
 type Word = pipe | tube | hose
@@ -12,110 +14,189 @@ type Year = Int where 2018 <= it <= 2021
 
 type Action =
   | add(Word)
+  | rewrite(Word)
   | repeal
   | renumber(Label)
-  | insert(target: Word, word: Word)
+  | insert_before(target: Word, word: Word)
+  | insert_after(target: Word, word: Word)
+  | insert_clause(after: Word?, word: Word)
   | delete(Word)
   | replace(target: Word, word: Word)
 
-data Step { year: Year, label: Label, action: Action }
+data Step { ordinance: u8, year: Year, label: Label, action: Action }
 
-data Page { label: Label, words: List<Word>, is_repealed: Bool = false }
+data Outcome { step: Step, problem: Problem? }
 
-// `index` says which page each number was last written on.
-data Binder { pages: List<Page>, index: Map<Label, Int> }
+// A note is the position of an outcome in the binder.
+data Page {
+  label: Label,
+  clauses: List<List<Word>>,
+  is_repealed: Bool = false,
+  notes: List<Int> = [],
+}
+
+// Each number has an index card, which lists the pages that it has been written on.
+data Card { pages: List<Int> = [], notes: List<Int> = [] }
+
+data Binder { pages: List<Page>, cards: Map<Label, Card>, outcomes: List<Outcome> = [] }
 
 fn Binder.is_in_use(self, label: Label) -> Bool {
   @pages.any(page => page.label == label and not page.is_repealed)
 }
 
-fn position(words: [Word], target: Word) -> Int fails Problem {
-  if words.count(word => word == target) > 1 { fail :target_ambiguous }
-  words.find(target) else fail :target_missing
+// Returns which clause has the target, and where in that clause it is.
+fn Page.position(self, target: Word) -> (Int, Int) fails Problem {
+  if @clauses.sum(words => words.count(word => word == target)) > 1 { fail :target_ambiguous }
+  for clause, words in @clauses {
+    if words.find(target) is some(at) { return (clause, at) }
+  }
+
+  fail :target_missing
+}
+
+fn Page.write_over(edit self, target: Word, words: [Word]) fails Problem {
+  (clause, at) = @position(target)
+  @clauses[clause] = @clauses[clause][..at] + words + @clauses[clause][at + 1..]
+  @clauses.retain(kept => not kept.is_empty())
 }
 
 fn Binder.carry_out(edit self, step: Step) fails Problem {
-  if step.action is :add(word) {
-    if @is_in_use(step.label) { fail :number_taken }
-    @index[step.label] = @pages.size
-    return @pages.push(Page { label: step.label, words: [word] })
+  note = @outcomes.size
+  if step.action is :add(word) and not @is_in_use(step.label) {
+    @cards[step.label].pages.push(@pages.size)
+    return @pages.push(Page { label: step.label, clauses: [[word]], notes: [note] })
   }
 
-  at = @index.get(step.label) else fail :no_such_section
+  at = @cards[step.label].pages.last() else fail :no_such_section
+  @pages[at].notes.push(note)
   var page = @pages[at]
   if page.is_repealed { fail :section_deleted }
   match step.action {
-    :add(_) => panic("that was handled above")
-    :repeal => page = Page { ..page, words: [], is_repealed: true }
+    :add(_) => fail :number_taken
+    :rewrite(word) => page.clauses = [[word]]
+    :repeal => {
+      @cards[page.label].notes.push(note)
+      page = Page { ..page, clauses: [], is_repealed: true }
+    }
     :renumber(label) => {
       if @is_in_use(label) { fail :number_taken }
+      @cards[page.label].notes.push(note)
+      @cards[label].pages.push(at)
       page.label = label
-      @index[label] = at
     }
-    :insert(target, word) => page.words.insert(position(page.words, target) + 1, word)
-    :delete(target) => _ = page.words.remove(position(page.words, target))
-    :replace(target, word) => page.words[position(page.words, target)] = word
+    :insert_before(target, word) => page.write_over(target, [word, target])
+    :insert_after(target, word) => page.write_over(target, [target, word])
+    :insert_clause(some(target), word) => page.clauses.insert(page.position(target).0 + 1, [word])
+    :insert_clause(none, word) => page.clauses.push([word])
+    :delete(target) => page.write_over(target, [])
+    :replace(target, word) => page.write_over(target, [word])
   }
 
   @pages[at] = page
 }
 
-// Returns the binder at the end of a year, and what became of each step up to then.
-fn replay(steps: [Step], last_year: Year) -> (Binder, List<(Step, Problem?)>) {
+// Returns the binder at the end of a year.
+fn replay(steps: [Step], last_year: Year) -> Binder {
   var binder = Binder {
-    pages: [Page { label: :one, words: [:pipe, :tube] }, Page { label: :two, words: [:hose] }],
-    index: Map.of_pairs([(Label.one, 0), (Label.two, 1)]),
+    pages: [
+      Page { label: :one, clauses: [[:pipe, :tube]] },
+      Page { label: :two, clauses: [[:hose], [:pipe]] },
+    ],
+    cards: Map.of_pairs([
+      (Label.one, Card { pages: [0] }),
+      (Label.two, Card { pages: [1] }),
+      (Label.three, Card {}),
+    ]),
   }
 
-  var outcomes = List<(Step, Problem?)>()
   for year in 2018..=last_year {
     for step in steps.filter(step => step.year == year) {
-      var outcome: Problem? = none
-      binder.carry_out(step) catch problem { outcome = problem }
-      outcomes.push((step, outcome))
+      var outcome = Outcome { step, problem: none }
+      binder.carry_out(step) catch problem {
+        outcome.problem = problem
+        binder.cards[step.label].notes.push(binder.outcomes.size)
+      }
+
+      binder.outcomes.push(outcome)
     }
   }
 
-  (binder, outcomes)
+  binder
+}
+
+fn change_for(action: Action) -> Change {
+  match action {
+    :add(word) => adding(word.name)
+    :rewrite(word) => :replace_section(Clauses { clauses: lines(word.name) })
+    :repeal => :delete_section
+    :renumber(label) => renumbering(label.name)
+    :insert_before(target, word) =>
+      :insert_before(Edit { target: Line(target.name), wording: Line("{word} ") })
+    :insert_after(target, word) =>
+      :insert_after(Edit { target: Line(target.name), wording: Line(" {word}") })
+    :insert_clause(after, word) => :insert_clauses(NewClauses {
+      after: after.map(target => Line(target.name)),
+      clauses: lines(word.name),
+    })
+    :delete(target) => :delete(Target { target: Line(target.name) })
+    :replace(target, word) => replacing(target.name, word.name)
+  }
 }
 
 fn amendment_for(step: Step) -> Amendment {
-  amend("{step.year}-07-01", step.label.name, match step.action {
-    :add(word) => adding(word.name)
-    :repeal => :delete_section
-    :renumber(label) => renumbering(label.name)
-    :insert(target, word) =>
-      :insert_after(Edit { target: Line(target.name), wording: Line(" {word}") })
-    :delete(target) => :delete(Target { target: Line(target.name) })
-    :replace(target, word) => replacing(target.name, word.name)
-  })
+  amendment = amend("{step.year}-07-01", step.label.name, change_for(step.action))
+  Amendment { ..amendment, ordinance: Line("{step.ordinance}") }
 }
 
 fn code_for(steps: [Step]) -> Code {
-  code_of([("one", "pipe tube"), ("two", "hose")], steps.map(step => amendment_for(step)))
+  code_of([("one", "pipe tube"), ("two", "hose\npipe")], steps.map(step => amendment_for(step)))
 }
 
-test "the wording, the number and the reports are the clerk's" (steps: List<Step>) {
+fn expect_history(history: [Str], outcomes: [Outcome]) {
+  expect history.size == outcomes.size
+  for at, Outcome { step, problem } in outcomes {
+    warning = problem.map(why => "NOT APPLIED, as {why.reason}: ") else ""
+    instruction = amendment_for(step).instruction()
+    expect history[at].starts_with(
+      "{step.year}-07-01 Ordinance {step.ordinance}: {warning}{instruction}"
+    )
+  }
+}
+
+fn Binder.expect_replies(self, label: Label, replies: [Text]) {
+  (wording, rest) = replies.map(reply => body(reply)).join("").cut_text("\nEdition: ")
+  history = (rest else panic("an answer names its edition")).lines()
+
+  card = @cards[label]
+  page = card.pages.last().map(at => @pages[at])
+  notes = Set.of(card.notes + (page?.notes else []))
+  outcomes = notes.keys().sorted().map(note => @outcomes[note])
+  expect_history(history[1..], outcomes)
+  expect wording.lines().map(clause => clause.words().list().join(" "))
+    == (page?.clauses else []).map(words => words.map(word => word.name).join(" "))
+
+  status = match page?.is_repealed {
+    none => "no-such-section"
+    some(true) => "deleted"
+    some(false) => "in-force"
+  }
+
+  for reply in replies {
+    expect field(reply, "status") == status
+    expect field(reply, "section") == (page?.label else label).name
+    expect field(reply, "number-reused") == if Set.of(card.pages).size > 1 { "yes" } else { "no" }
+    expect field(reply, "unapplied") == "{outcomes.count(outcome => outcome.problem is not none)}"
+  }
+}
+
+test "the header, the wording and the history are the clerk's" (steps: List<Step>) {
   code = code_for(steps)
   for year in 2018..=2021 {
-    (binder, outcomes) = replay(steps, year)
-    expect code.history[..outcomes.size].map(entry => entry.problem)
-      == outcomes.map(((_, problem)) => problem)
+    binder = replay(steps, year)
+    expect code.history[..binder.outcomes.size].map(entry => entry.problem)
+      == binder.outcomes.map(outcome => outcome.problem)
     for label in Label.all {
-      given = answer.assemble(code, Number(label.name), date("{year}-07-01"))
-      failures = outcomes.count(((step, problem)) => step.label == label and problem is not none)
-      expect given.unapplied >= failures and given.text.count("NOT APPLIED") == given.unapplied
-
-      at = binder.index.get(label) else {
-        expect given.status == :no_such_section
-        continue
-      }
-
-      page = binder.pages[at]
-      expect given.status == if page.is_repealed { :deleted } else { :in_force }
-      expect given.section == page.label.name
-      expect given.text.cut_text("\nEdition: ").0.words().list()
-        == page.words.map(word => word.name)
+      binder.expect_replies(label, fetch_parts(code, "{label} {year}-07-01"))
     }
   }
 }

@@ -1,20 +1,8 @@
-import ./samples { adding, amend, body, code_of, field, renumbering, replacing }
-
-fn ask(code: Code, arguments: Str) -> Text {
-  reply_to(code, "CITE {arguments}".pad_end(min_request_size)) else panic("a request gets a reply")
-}
-
-// Fetches every part of section 1, as a handheld would.
-fn fetch_parts(code: Code) -> List<Text> {
-  first = ask(code, "1 2020-01-01")
-  count = field(first, "part").cut('/').1?.to_int() else panic("a part says how many there are")
-  [first]
-    + List.filled_by(count - 1, i => ask(code, "1 2020-01-01 {i + 2} {field(first, "digest")}"))
-}
+import ./samples { adding, amend, ask, body, code_of, fetch_parts, field, renumbering, replacing }
 
 test "the replies' bodies join into the text, and say when they end inside a clause" {
   text = "Scope.\n{"Pipe shall be sleeved. ".repeat(40)}\nTest it.\n"
-  replies = fetch_parts(code_of([("1", text)], []))
+  replies = fetch_parts(code_of([("1", text)], []), "1 2020-01-01")
   expect replies.map(reply => field(reply, "part")) == ["1/3", "2/3", "3/3"]
   expect replies.map(reply => field(reply, "clause-continues")) == ["no", "yes", "no"]
   expect replies.map(reply => body(reply)).join("")
@@ -38,7 +26,7 @@ test "a part has to exist, and to be asked for with the answer's digest" {
 const filler = "Pipe shall be sleeved. ".repeat(25)
 
 fn warnings(code: Code) -> List<Text> {
-  fetch_parts(code).map(reply => field(reply, "exceptions-follow"))
+  fetch_parts(code, "1 2020-01-01").map(reply => field(reply, "exceptions-follow"))
 }
 
 test "each part before the end of the last exception says that exceptions follow" {

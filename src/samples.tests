@@ -1,8 +1,9 @@
-// Short ways for tests to write an edition and its amendments.
+// Short ways for tests to write an edition and its amendments, and to ask about them.
 import time { Date }
 import ./amendment { Amendment, Change, Clauses, Edit, NewNumber }
 import ./code { Code }
 import ./edition { Edition, Line, Number, Section }
+import ./protocol
 
 pub fn date(text: Str) -> Date { Date.parse(text) else panic("a test's date is valid") }
 
@@ -35,6 +36,20 @@ pub fn replacing(target: Str, wording: Str) -> Change {
 pub fn adding(text: Str) -> Change { :add_section(Clauses { clauses: lines(text) }) }
 
 pub fn renumbering(to: Str) -> Change { :renumber(NewNumber { to: Number(to) }) }
+
+pub fn ask(code: Code, arguments: Str) -> Text {
+  protocol.reply_to(code, "CITE {arguments}".pad_end(400)) else panic("a request gets a reply")
+}
+
+// Fetches every part of an answer, as a handheld would.
+pub fn fetch_parts(code: Code, number_and_date: Str) -> List<Text> {
+  first = ask(code, number_and_date)
+  count = field(first, "part").cut('/').1?.to_int() else panic("a part says how many there are")
+  [first] + List.filled_by(
+    count - 1,
+    i => ask(code, "{number_and_date} {i + 2} {field(first, "digest")}"),
+  )
+}
 
 // Returns the value of a line in a reply's header.
 pub fn field(reply: Str, name: Str) -> Text {

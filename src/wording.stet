@@ -26,7 +26,7 @@ fn is_joint(before: Str, mark: Char, after: Str) -> Bool {
   match mark {
     '-' | '\'' | '’' => is_word_char(left) and is_word_char(right)
     ',' | '/' => left.is_digit() and right.is_digit()
-    '.' => right.is_digit()
+    '.' => is_word_char(left) and right.is_digit()
     ' ' => left.is_digit() and starts_with_fraction(after)
     else => false
   }
@@ -52,6 +52,7 @@ fn is_inside_word(clause: Str, at: Size) -> Bool {
   left = before.next_back() else return false
   right = after.next_char() else return false
   (is_word_char(left) and is_word_char(right))
+    or (left == '.' and right.is_digit())  // A number such as .5 begins at its point.
     or is_joint(before, left, clause[at..])
     or is_joint(clause[..at], right, after)
 }
@@ -63,6 +64,21 @@ spec fn splits_word(clause: [u8], at: Int) -> Bool {
   0 < at < clause.size and is_alphanumeric(clause[at - 1]) and is_alphanumeric(clause[at])
 }
 
+// Whether `at` is outside the clause, or has a space that can't be part of a number such as 1 1/2.
+spec fn is_gap(clause: [u8], at: Int) -> Bool {
+  byte = clause.get(at) else return true
+  byte == ' '
+    and (clause.get(at - 1) is not some('0'..='9')
+      or clause.get(at + 1) is some('A'..='Z' | 'a'..='z'))
+}
+
+// Whether `at` is beside a gap, or before punctuation that a gap follows.
+spec fn is_word_edge(clause: [u8], at: Int) -> Bool {
+  is_gap(clause, at - 1)
+    or is_gap(clause, at)
+    or (clause.get(at) is some('.' | ',' | ';' | ':') and is_gap(clause, at + 1))
+}
+
 // Only whole words and numbers match. Otherwise an amendment to "6 inches" would go unreported in a
 // section that says "16 inches", and would change it.
 fn is_quoted_at(clause: Str, target: Str, start: Size) -> Bool {
@@ -70,6 +86,12 @@ fn is_quoted_at(clause: Str, target: Str, start: Size) -> Bool {
   claim terminates
   claim if result { appears_at(clause, target, start) }
   claim if splits_word(clause, start) or splits_word(clause, start + target.size) { not result }
+  claim if not target.is_empty()
+      and appears_at(clause, target, start)
+      and is_word_edge(clause, start)
+      and is_word_edge(clause, start + target.size) {
+    result
+  }
 
   clause.slice(start, start + target.size) == target
     and not is_inside_word(clause, start)

@@ -11,6 +11,11 @@ test "a target may begin or end its clause, or end before punctuation" {
   expect replace_target(["At 49°C—or “less”"], "less", "more") == ["At 49°C—or “more”"]
 }
 
+test "a target may begin with a decimal point" {
+  expect replace_target(["Leave a .5 inch gap."], ".5 inch", "1 inch") == ["Leave a 1 inch gap."]
+  expect replace_target(["Sheet (.030 inch)"], ".030", ".040") == ["Sheet (.040 inch)"]
+}
+
 test "a clause that's left blank is dropped" {
   expect replace_target(["One.", "Two. ", "Three."], "Two.", "") == ["One.", "Three."]
 }
@@ -25,6 +30,7 @@ test "part of a word or a number isn't a match" {
   (clause, target) = each(
     ("16 inches", "6 inches"),
     ("2.5 feet", "5 feet"),
+    ("2.5 feet", ".5 feet"),
     ("a .5 inch gap", "5 inch"),
     ("Section 604.4", "Section 604"),
     ("1,500 watts", "500 watts"),

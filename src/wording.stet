@@ -20,21 +20,23 @@ fn is_word_char(c: Char) -> Bool {
 }
 
 // Whether `mark` holds one word or number together, as in non-metallic, 1,500, 2.5 or 1 1/2.
+// Typeset text has hyphens, a fraction slash and a no-break space of its own.
 fn is_joint(before: Str, mark: Char, after: Str) -> Bool {
   left = last_char(before) else ' '
   right = first_char(after) else ' '
   match mark {
-    '-' | '\'' | '’' => is_word_char(left) and is_word_char(right)
-    ',' | '/' => left.is_digit() and right.is_digit()
+    '-' | '\u{2010}' | '\u{2011}' | '\'' | '’' => is_word_char(left) and is_word_char(right)
+    ',' | '/' | '\u{2044}' => left.is_digit() and right.is_digit()
     '.' => is_word_char(left) and right.is_digit()
-    ' ' => left.is_digit() and starts_with_fraction(after)
+    ' ' | '\u{a0}' => left.is_digit() and starts_with_fraction(after)
     else => false
   }
 }
 
 fn starts_with_fraction(text: Str) -> Bool {
+  if first_char(text) is some('¼'..='¾' | '⅐'..='⅞') { return true }
   rest = text.trim_start_chars(digits)
-  rest.size < text.size and rest.starts_with("/")
+  rest.size < text.size and first_char(rest) is some('/' | '\u{2044}')
 }
 
 fn first_char(text: Str) -> Char? {

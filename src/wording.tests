@@ -38,7 +38,14 @@ test "part of a word or a number isn't a match" {
     ("1-1/2 inch", "1/2 inch"),
     ("1 1/2 inch", "1/2 inch"),
     ("at least 1½ inches", "at least 1"),
+    ("1 ½ inch", "½ inch"),
+    ("at least 1 ⅜ inches", "at least 1"),
+    ("1\u{a0}1/2 inch", "1/2 inch"),
+    ("1\u{2044}2 inch", "2 inch"),
+    ("1 1\u{2044}2 inch", "1\u{2044}2 inch"),
     ("non-metallic", "metallic"),
+    ("non\u{2010}metallic", "metallic"),
+    ("non\u{2011}metallic", "metallic"),
     ("ungrounded", "grounded"),
     ("the owner’s", "the owner"),
     ("façade", "fa"),

@@ -4,7 +4,7 @@
 // dates what it adds, so a lookup for an earlier date passes over it.
 import time { Date }
 import ./amendment { Amendment, Change, Clauses, Edit, NewClauses, NewNumber, Problem, Target }
-import ./edition { Edition, Line, Number }
+import ./edition { Edition, Line, Number, Section }
 import ./wording { Place, insert_clauses, is_missing, is_only_at, is_spliced, replace_target }
 
 // A section keeps its id when it's renumbered. It's the position of the section's first version.
@@ -34,6 +34,19 @@ pub type Code {
   versions: List<Version> = [],
   pub readonly history: List<Entry> = [],
 }
+  // So the next position is an id that no section has.
+  claim every version in @versions { version.id < SectionId(@versions.size) }
+  // No section that's in force is hidden by another one with its number.
+  claim every at, version in @versions {
+    if version.clauses is not none and is_current(@versions, at) {
+      every later in at + 1..@versions.size { @versions[later].number != version.number }
+    }
+  }
+
+spec fn is_current(versions: [Version], at: Int) -> Bool {
+  0 <= at < versions.size
+    and every later in at + 1..versions.size { versions[later].id != versions[at].id }
+}
 
 pub type InvalidCode = repeated_number(Number) | older_than_edition(ordinance: Line)
 
@@ -46,21 +59,77 @@ InvalidCode is Shown {
   }
 }
 
-// Amendments apply in the order that they took effect, and on one day in the order that they're
-// given.
-pub fn Code.new(edition: Edition, amendments: [Amendment]) -> Code fails InvalidCode {
-  var code = Code { title: edition.title, effective: edition.effective }, numbers = Set<Text>()
-  for section in edition.sections {
+fn Code.unamended(edition: Edition) -> Code fails InvalidCode {
+  claim if succeeds {
+    result.title == edition.title
+      and result.effective == edition.effective
+      and result.history.is_empty()
+      and is_edition(result.versions, edition.sections, edition.effective)
+  }
+
+  // From the edition's date on, each of its numbers finds that section's wording.
+  claim every section in edition.sections {
+    every date: Date {
+      if succeeds and date >= edition.effective {
+        result.find(section.number, date) is some(found)
+          and found.number == section.number
+          and found.clauses?.value == section.clauses
+      }
+    }
+  }
+
+  var versions = List<Version>(), numbers = Set<Text>()
+  for at, section in edition.sections {
+    invariant is_edition(versions, edition.sections[..at], edition.effective)
+    invariant every version in versions { numbers.has(version.number) }
+    invariant every later in 0..versions.size {
+      every earlier in 0..later { versions[earlier].number != versions[later].number }
+    }
+
     if not numbers.add(section.number) { fail :repeated_number(section.number) }
-    code.versions.push(Version {
-      id: SectionId(code.versions.size),
+    versions.push(Version {
+      id: SectionId(at),
       since: edition.effective,
       number: section.number,
       clauses: Frozen.of(section.clauses),
     })
   }
 
-  for amendment in amendments.sorted_by(amendment => amendment.effective) {
+  Code { title: edition.title, effective: edition.effective, versions }
+}
+
+spec fn is_edition(versions: [Version], sections: [Section], since: Date) -> Bool {
+  versions.size == sections.size and every at, version in versions {
+    version.since == since
+      and version.id == SectionId(at)
+      and version.number == sections[at].number
+      and version.clauses?.value == sections[at].clauses
+  }
+}
+
+// Amendments apply in the order that they took effect, and on one day in the order that they're
+// given.
+fn in_order(amendments: [Amendment]) -> List<Amendment> {
+  claim result.sorted((a, b) => a.effective < b.effective)
+  claim keeps_ties(result, amendments, (a, b) => a.effective < b.effective)
+
+  amendments.sorted_by(amendment => amendment.effective)
+}
+
+pub fn Code.new(edition: Edition, amendments: [Amendment]) -> Code fails InvalidCode {
+  claim if succeeds {
+    result.history.map(entry => entry.amendment) == in_order(amendments)
+  }
+
+  var code = Code.unamended(edition)
+  ordered = in_order(amendments)
+  for at, amendment in ordered {
+    invariant every version in code.versions {
+      version.since == edition.effective or (at > 0 and version.since <= ordered[at - 1].effective)
+    }
+
+    invariant code.history.map(entry => entry.amendment) == ordered[..at]
+
     if amendment.effective < edition.effective { fail :older_than_edition(amendment.ordinance) }
     code.apply(amendment)
   }
@@ -140,7 +209,18 @@ spec fn is_carried_out(amendment: Amendment, was: Version?, now: Version) -> Boo
   }
 }
 
+// The number that an amendment gives to a section.
+spec fn number_given(amendment: Amendment) -> Number? {
+  match amendment.change {
+    :add_section(_) => amendment.section
+    :renumber(NewNumber { to }) => to
+    else => none
+  }
+}
+
 fn Code.apply(edit self, amendment: Amendment) {
+  proved require every version in @versions { version.since <= amendment.effective }
+
   // An amendment never affects a date before it took effect.
   claim every number: Number {
     every date: Date {
@@ -173,6 +253,22 @@ fn Code.apply(edit self, amendment: Amendment) {
   claim if obstacle is none {
     @find(amendment.section, amendment.effective) is some(now)
       and is_carried_out(amendment, was, now)
+  }
+
+  // From then on, every number that found the section finds it as amended, and so does its new
+  // number. Any other finds just what it did before.
+  claim if obstacle is none {
+    every number: Number {
+      every date: Date {
+        if date >= amendment.effective {
+          before = (old self).find(number, date)
+          is_its_number = number == number_given(amendment)
+            or (amendment.change is not :add_section(_) and before?.id == was?.id)
+          @find(number, date)
+            == if is_its_number { @find(amendment.section, amendment.effective) } else { before }
+        }
+      }
+    }
   }
 
   subject = @subject_of(amendment)
@@ -250,6 +346,8 @@ fn Entry.concerns(self, number: Str, section: SectionId?) -> Bool {
 }
 
 pub fn Code.look_up(self, number: Str, date: Date) -> Finding {
+  claim result.version == @find(number, date)
+
   // Nothing in the answer is later than the date.
   claim if result.version is some(version) { version.since <= date }
   claim every entry in result.history { entry.amendment.effective <= date }

@@ -49,6 +49,16 @@ fn wording_text(clauses: [Line]) -> Text {
   text
 }
 
+fn history_text(finding: Finding) -> Text {
+  var text = ""
+  for entry in finding.history {
+    note = if is_about_another_section(entry, finding) { " (a different section)" } else { "" }
+    text.add("{history_line(entry)}{note}\n")
+  }
+
+  text
+}
+
 pub fn assemble(code: Code, number: Number, date: Date) -> Answer {
   // The text begins with all of the wording that was found, and no exception goes past the mark.
   spec found = code.look_up(number, date).clauses()
@@ -59,19 +69,13 @@ pub fn assemble(code: Code, number: Number, date: Date) -> Answer {
 
   finding = code.look_up(number, date)
   clauses = finding.clauses()
-  var text = wording_text(clauses)
-  text.add("\nEdition: {code.title}, in force from {code.effective}\n")
-  for entry in finding.history {
-    note = if is_about_another_section(entry, finding) { " (a different section)" } else { "" }
-    text.add("{history_line(entry)}{note}\n")
-  }
-
+  edition = "Edition: {code.title}, in force from {code.effective}"
   Answer {
     status: status_of(code, finding, date),
     section: finding.version?.number else number,
     is_reused: finding.history.any(entry => is_about_another_section(entry, finding)),
     unapplied: finding.history.count(entry => entry.problem is not none),
-    text,
+    text: "{wording_text(clauses)}\n{edition}\n{history_text(finding)}",
     exceptions_end: wording_text(clauses[..exceptions.clauses_to_read(clauses)]).size,
   }
 }

@@ -2,6 +2,8 @@
 //
 // Every amendment is applied once, when the server starts. That only ever adds to two lists, and
 // dates what it adds, so a lookup for an earlier date passes over it.
+part proofs/code, proofs/order
+
 import time { Date }
 import ./amendment { Amendment, Change, Clauses, Edit, NewClauses, NewNumber, Problem, Target }
 import ./edition { Edition, Line, Number, Section }
@@ -112,13 +114,23 @@ spec fn is_edition(versions: [Version], sections: [Section], since: Date) -> Boo
 fn in_order(amendments: [Amendment]) -> List<Amendment> {
   claim result.sorted((a, b) => a.effective < b.effective)
   claim keeps_ties(result, amendments, (a, b) => a.effective < b.effective)
+  claim result == by_date(amendments) by { by_date_is_the_stable_order(result, amendments) }
 
   amendments.sorted_by(amendment => amendment.effective)
 }
 
 pub fn Code.new(edition: Edition, amendments: [Amendment]) -> Code fails InvalidCode {
   claim if succeeds {
+    result.title == edition.title and result.effective == edition.effective
+  }
+
+  // Each amendment is recorded once, and the code is just the edition with each applied in turn.
+  claim if succeeds {
     result.history.map(entry => entry.amendment) == in_order(amendments)
+  }
+
+  claim if succeeds {
+    replayed(edition, in_order(amendments)) is some(expected) and identical(result, expected)
   }
 
   var code = Code.unamended(edition)
@@ -129,6 +141,7 @@ pub fn Code.new(edition: Edition, amendments: [Amendment]) -> Code fails Invalid
     }
 
     invariant code.history.map(entry => entry.amendment) == ordered[..at]
+    invariant replayed(edition, ordered[..at]) is some(expected) and identical(code, expected)
 
     if amendment.effective < edition.effective { fail :older_than_edition(amendment.ordinance) }
     code.apply(amendment)

@@ -1,10 +1,13 @@
 // Turns a request's datagram into its reply's. README.md describes both.
+part proofs/protocol
+
 import codec
 import sha256
 import time { Date }
+import ./amendment { Amendment }
 import ./answer { Answer }
-import ./code { Code }
-import ./edition { Number }
+import ./code { Code, in_force, later_amendments_change_no_finding }
+import ./edition { Edition, Number }
 import ./parts
 
 pub const max_datagram_size = 1200  // This crosses nearly any network in one piece.

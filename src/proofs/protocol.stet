@@ -1,0 +1,20 @@
+// The rules in NOTES.md, from the contents of the files to the replies.
+part of protocol
+
+// An amendment never affects a date before it took effect. Adding, changing or removing later ones,
+// anywhere in the file, doesn't change one byte of a reply.
+pub proof fn later_amendments_change_no_reply(
+  edition: Edition,
+  a: [Amendment],
+  b: [Amendment],
+  datagram: [u8],
+  asked: Request,
+) {
+  require datagram.strip_prefix("CITE ") is some(rest) and parse_request(rest) == asked
+  require in_force(a, asked.date) == in_force(b, asked.date)
+  claim if Code(edition, a) returns one and Code(edition, b) returns other {
+    reply_to(one, datagram) == reply_to(other, datagram)
+  }
+
+  later_amendments_change_no_finding(edition, a, b, asked.number, asked.date)
+}

@@ -1,5 +1,6 @@
 // Writes out the whole answer for a section: its wording, a blank line, and its history.
 import time { Date }
+import ./amendment { Amendment, Problem }
 import ./code { Code, Entry, Finding }
 import ./edition { Line, Number }
 import ./exceptions
@@ -20,7 +21,14 @@ pub data Answer {
   exceptions_end: Size,  // where in the text the last exception ends, or 0 if there's none
 }
 
+// The words that tell an inspector that an amendment failed.
+pub spec fn report(amendment: Amendment, problem: Problem) -> [u8] {
+  "{amendment.effective} Ordinance {amendment.ordinance}: NOT APPLIED, as {problem.reason}: ".bytes
+}
+
 pub fn history_line(entry: Entry) -> Text {
+  claim if entry.problem is some(problem) { report(entry.amendment, problem).is_prefix_of(result) }
+
   amendment = entry.amendment
   var line = "{amendment.effective} Ordinance {amendment.ordinance}: "
   if entry.problem is some(problem) { line.add("NOT APPLIED, as {problem.reason}: ") }
@@ -49,9 +57,19 @@ fn wording_text(clauses: [Line]) -> Text {
   text
 }
 
+spec fn reports_failures(text: [u8], history: [Entry]) -> Bool {
+  every entry in history {
+    if entry.problem is some(problem) { text.contains(report(entry.amendment, problem)) }
+  }
+}
+
 fn history_text(finding: Finding) -> Text {
+  claim reports_failures(result, finding.history)
+
   var text = ""
-  for entry in finding.history {
+  for at, entry in finding.history {
+    invariant reports_failures(text, finding.history[..at])
+
     note = if is_about_another_section(entry, finding) { " (a different section)" } else { "" }
     text.add("{history_line(entry)}{note}\n")
   }
@@ -65,6 +83,20 @@ pub fn assemble(code: Code, number: Number, date: Date) -> Answer {
   claim written(found).is_prefix_of(result.text)
   claim every at, clause in found {
     if exceptions.is_exception(clause) { written(found[..at + 1]).size <= result.exceptions_end }
+  }
+
+  // Nothing is added to that wording.
+  claim (written(found) + "\nEdition: ".bytes).is_prefix_of(result.text)
+
+  // Each failed amendment that was found is written out, and counted.
+  spec history = code.look_up(number, date).history
+  claim reports_failures(result.text, history)
+  claim result.unapplied == history.count(entry => entry.problem is not none)
+
+  // A section is given under its number on that date, and a deleted one is never called in force.
+  claim if date >= code.effective and code.look_up(number, date).version is some(version) {
+    result.section == version.number
+      and result.status.label == if version.clauses is none { "deleted" } else { "in-force" }
   }
 
   finding = code.look_up(number, date)

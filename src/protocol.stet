@@ -40,14 +40,26 @@ fn yes_or_no(fact: Bool) -> Str {
 }
 
 fn render_part(request: Request, whole: Answer) -> Text {
-  // Each part is sent whole, and with a warning unless the handheld then has every exception.
   spec all = parts.split(whole.text)
-  claim if 1 <= request.part <= all.size
-      and (request.digest is none or request.digest == digest_of(whole.text)) {
+  spec is_valid = 1 <= request.part <= all.size
+    and (request.digest is none or request.digest == digest_of(whole.text))
+
+  // Each part is sent whole, and with a warning unless the handheld then has every exception.
+  claim if is_valid {
     is_owed = all[..request.part].join("").size < whole.exceptions_end
     result.ends_with(
       "exceptions-follow: {if is_owed { "yes" } else { "no" }}\n\n{all[request.part - 1]}"
     )
+  }
+
+  // Each part's header describes the whole answer.
+  claim if is_valid {
+    (
+      "WORDING {request.number} {request.date}\n".bytes
+        + "status: {whole.status.label}\nsection: {whole.section}\n".bytes
+        + "number-reused: {if whole.is_reused { "yes" } else { "no" }}\n".bytes
+        + "unapplied: {whole.unapplied}\n".bytes
+    ).is_prefix_of(result)
   }
 
   asked = "{request.number} {request.date}"

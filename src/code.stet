@@ -268,6 +268,11 @@ fn Code.apply(edit self, amendment: Amendment) {
       and is_carried_out(amendment, was, now)
   }
 
+  // It's recorded against the section that it names, so that the section's other numbers find it.
+  claim if amendment.change is not :add_section(_) {
+    @history.last() is some(last) and last.section == was?.id
+  }
+
   // From then on, every number that found the section finds it as amended, and so does its new
   // number. Any other finds just what it did before.
   claim if obstacle is none {
@@ -371,6 +376,15 @@ pub fn Code.look_up(self, number: Str, date: Date) -> Finding {
         and entry.amendment.effective <= date
         and (entry.amendment.section == number
           or (result.version is some(version) and entry.section == version.id)) {
+      result.history.has(entry)
+    }
+  }
+
+  // They get all of the section's own amendments, too.
+  claim every entry in @history {
+    if entry.amendment.effective <= date
+        and result.version is some(version)
+        and entry.section == version.id {
       result.history.has(entry)
     }
   }

@@ -24,6 +24,10 @@ data Options is cli.Cli {
 
 data Datagram { sender: net.Peer, bytes: List<u8> }
 
+// Nothing else sends a datagram.
+claim never uses Udp except [net.listen_udp, Udp.receive, Udp.reply, Udp.close]
+claim never uses Udp.reply except [handle_datagram]
+
 fn load_code(options: Options) -> Code {
   code = Code(
     settings.json_file<Edition>(options.edition.path()),
@@ -46,6 +50,17 @@ fn next_datagram(socket: net.Socket) -> tasks.Next<Datagram> {
 }
 
 fn handle_datagram(socket: net.Socket, code: Code, datagram: Datagram) {
+  // What's sent is the protocol's reply, once and to the sender, so its limit is on all that a
+  // request can draw.
+  claim Udp.reply.calls.size <= 1
+  claim before Udp.reply(_, to, bytes) {
+    identical(to, datagram.sender)
+      and protocol.reply_to(code, datagram.bytes) is some(text)
+      and bytes == text.bytes
+  }
+
+  claim before Udp.reply(_, _, bytes) { bytes.size <= 3 * datagram.bytes.size }
+
   reply = protocol.reply_to(code, datagram.bytes) else return
 
   // To the handheld, a reply that can't be sent is the same as one that's lost on the way.

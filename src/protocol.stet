@@ -4,9 +4,11 @@ part proofs/protocol
 import codec
 import sha256
 import time { Date }
-import ./amendment { Amendment }
+import ./amendment { Amendment, Problem }
 import ./answer { Answer }
-import ./code { Code, in_force, later_amendments_change_no_finding }
+import ./code {
+  Code, in_force, is_obstructed, later_amendments_change_no_finding, obstacle_is_found,
+}
 import ./edition { Edition, Number }
 import ./parts
 

@@ -72,3 +72,50 @@ pub proof fn later_amendments_change_no_finding(
   only_those_in_force_count(edition, a, number, date)
   only_those_in_force_count(edition, b, number, date)
 }
+
+// Whether the amendment's turn comes at `at`, and `problem` then stands in its way.
+pub spec fn is_obstructed(
+  edition: Edition,
+  amendments: [Amendment],
+  at: Size,
+  amendment: Amendment,
+  problem: Problem,
+) -> Bool {
+  ordered = by_date(amendments)
+  ordered.get(at) == amendment
+    and replayed(edition, ordered[..at]) is some(before)
+    and before.obstacle_to(amendment) == problem
+}
+
+proof fn replay_records_obstacles(edition: Edition, ordered: [Amendment], at: Size) {
+  claim if replayed(edition, ordered) is some(code) { code.history.size == ordered.size }
+  claim if at < ordered.size
+      and replayed(edition, ordered) is some(code)
+      and replayed(edition, ordered[..at]) is some(before) {
+    code.history.get(at) is some(entry)
+      and entry.amendment == ordered[at]
+      and entry.problem == before.obstacle_to(ordered[at])
+  }
+
+  if not ordered.is_empty() {
+    replay_records_obstacles(edition, ordered[..ordered.size - 1], at)
+  }
+}
+
+pub proof fn obstacle_is_found(
+  edition: Edition,
+  amendments: [Amendment],
+  at: Size,
+  amendment: Amendment,
+  problem: Problem,
+  date: Date,
+) {
+  require is_obstructed(edition, amendments, at, amendment, problem), amendment.effective <= date
+  claim if Code(edition, amendments) returns code {
+    any entry in code.look_up(amendment.section, date).history {
+      entry.amendment == amendment and entry.problem == problem
+    }
+  }
+
+  replay_records_obstacles(edition, by_date(amendments), at)
+}

@@ -61,7 +61,14 @@ InvalidCode is Shown {
   }
 }
 
+spec fn repeats_number(sections: [Section]) -> Bool {
+  any later in 0..sections.size {
+    any earlier in 0..later { sections[earlier].number == sections[later].number }
+  }
+}
+
 fn Code.unamended(edition: Edition) -> Code fails InvalidCode {
+  claim fails == repeats_number(edition.sections)
   claim if succeeds {
     result.title == edition.title
       and result.effective == edition.effective
@@ -84,6 +91,12 @@ fn Code.unamended(edition: Edition) -> Code fails InvalidCode {
   for at, section in edition.sections {
     invariant is_edition(versions, edition.sections[..at], edition.effective)
     invariant every version in versions { numbers.has(version.number) }
+    invariant every number: Text {
+      if numbers.has(number) {
+        any earlier in 0..at { edition.sections[earlier].number == number }
+      }
+    }
+
     invariant every later in 0..versions.size {
       every earlier in 0..later { versions[earlier].number != versions[later].number }
     }
@@ -120,6 +133,9 @@ fn in_order(amendments: [Amendment]) -> List<Amendment> {
 }
 
 pub fn Code.new(edition: Edition, amendments: [Amendment]) -> Code fails InvalidCode {
+  claim fails
+    == (repeats_number(edition.sections)
+      or amendments.any(amendment => amendment.effective < edition.effective))
   claim if succeeds {
     result.title == edition.title and result.effective == edition.effective
   }

@@ -125,6 +125,11 @@ test "an edition can't use a number twice" {
   expect refusal(twice).contains("two sections numbered 305.4")
 }
 
+test "an amendment that's older than the edition stops the server from starting" {
+  expect refusal(sample_edition, sample_amendments.replace("2021-02-01", "2017-12-31"))
+    .contains("ordinance 21-3 takes effect before the edition does")
+}
+
 test "an amendment that's misspelled stops the server from starting" {
   expect refusal(sample_edition, sample_amendments.replace(`"delete"`, `"remove"`))
     .contains("change must be")

@@ -85,6 +85,11 @@ pub fn assemble(code: Code, number: Number, date: Date) -> Answer {
     if exceptions.is_exception(clause) { written(found[..at + 1]).size <= result.exceptions_end }
   }
 
+  // Nor does any item under a heading such as "Exceptions:".
+  claim if any clause in found { exceptions.is_heading(clause) } {
+    result.exceptions_end == written(found).size
+  }
+
   // Nothing is added to that wording.
   claim (written(found) + "\nEdition: ".bytes).is_prefix_of(result.text)
 

@@ -60,7 +60,8 @@ fn render_part(request: Request, whole: Answer) -> Text {
       "WORDING {request.number} {request.date}\n".bytes
         + "status: {whole.status.label}\nsection: {whole.section}\n".bytes
         + "number-reused: {if whole.is_reused { "yes" } else { "no" }}\n".bytes
-        + "unapplied: {whole.unapplied}\n".bytes
+        + "unapplied: {whole.unapplied}\ndigest: {digest_of(whole.text)}\n".bytes
+        + "part: {request.part}/{all.size}\n".bytes
     ).is_prefix_of(result)
   }
 

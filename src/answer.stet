@@ -67,9 +67,7 @@ fn history_text(finding: Finding) -> Text {
   claim reports_failures(result, finding.history)
 
   var text = ""
-  for at, entry in finding.history {
-    invariant reports_failures(text, finding.history[..at])
-
+  for entry in finding.history {
     note = if is_about_another_section(entry, finding) { " (a different section)" } else { "" }
     text.add("{history_line(entry)}{note}\n")
   }

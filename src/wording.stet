@@ -132,8 +132,10 @@ fn locate(clauses: [Line], target: Line) -> Place fails Problem {
 
   var found: Place? = none
   for index, clause in clauses {
-    // `found` is the only match so far.
+    // `found` is a match in an earlier clause.
     invariant if found is some(place) { is_at(clauses, target, place) and place.clause < index }
+
+    // Those clauses have no other.
     invariant every place: Place {
       if is_at(clauses, target, place) and place.clause < index { found == place }
     }
@@ -148,7 +150,6 @@ fn locate(clauses: [Line], target: Line) -> Place fails Problem {
       }
 
       if not is_quoted_at(clause, target, start) { continue }
-      prove is_at(clauses, target, Place { clause: index, start })
       if found is not none { fail :target_ambiguous }
       found = Place { clause: index, start }
     }

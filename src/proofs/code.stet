@@ -33,7 +33,6 @@ proof fn replay_can_stop(edition: Edition, ordered: [Amendment], number: Number,
       filter_all(ordered, amendment => amendment.effective <= date)
     } else {
       replay_can_stop(edition, ordered[..ordered.size - 1], number, date)
-      prove in_force(ordered, date) == in_force(ordered[..ordered.size - 1], date)
     }
   }
 }

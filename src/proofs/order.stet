@@ -33,13 +33,8 @@ proof fn splits_at(ordered: [Amendment], date: Date) {
   require ordered.sorted((a, b) => a.effective < b.effective)
   claim in_force(ordered, date) + pending(ordered, date) == ordered
 
-  if ordered.last() is some(last) {
-    if last.effective <= date {
-      filter_all(ordered, amendment => amendment.effective <= date)
-      filter_none(ordered, amendment => amendment.effective > date)
-    } else {
-      splits_at(ordered[..ordered.size - 1], date)
-    }
+  if ordered.last() is some(last) and last.effective > date {
+    splits_at(ordered[..ordered.size - 1], date)
   }
 }
 

@@ -2,7 +2,7 @@
 //
 // Every amendment is applied once, when the server starts. That only ever adds to two lists, and
 // dates what it adds, so a lookup for an earlier date passes over it.
-part proofs/code, proofs/order
+part meaning, proofs/code, proofs/order
 
 import time { Date }
 import ./amendment { Amendment, Change, Clauses, Edit, NewClauses, NewNumber, Problem, Target }
@@ -36,7 +36,7 @@ pub type Code {
   versions: List<Version> = [],
   pub readonly history: List<Entry> = [],
 }
-  // So the next position is an id that no section has.
+  // The next position is an id that no section has yet.
   claim every version in @versions { version.id < SectionId(@versions.size) }
   // No section that's in force is hidden by another one with its number.
   claim every at, version in @versions {
@@ -164,87 +164,6 @@ pub fn Code.new(edition: Edition, amendments: [Amendment]) -> Code fails Invalid
   }
 
   code
-}
-
-spec fn target_of(change: Change) -> Line? {
-  match change {
-    :insert_before(found) | :insert_after(found) | :replace(found) => found.target
-    :insert_clauses(NewClauses { after, .. }) => after
-    :delete(Target { target }) => target
-    :add_section(_) | :replace_section(_) | :delete_section | :renumber(_) => none
-  }
-}
-
-spec fn Code.is_in_use(self, number: Number, date: Date) -> Bool {
-  @find(number, date) is some(version) and version.number == number and version.clauses is not none
-}
-
-// The only reasons not to apply an amendment.
-spec fn Code.obstacle_to(self, amendment: Amendment) -> Problem? {
-  Amendment { section, effective, change, .. } = amendment
-  if change is :add_section(_) {
-    return if @is_in_use(section, effective) { :number_taken } else { none }
-  }
-
-  version = @find(section, effective) else return :no_such_section
-  clauses = version.clauses else return :section_deleted
-  if change is :renumber(NewNumber { to }) and @is_in_use(to, effective) { return :number_taken }
-
-  target = target_of(change) else return none
-  if any place: Place { is_only_at(clauses.value, target, place) } { return none }
-  if is_missing(clauses.value, target) { :target_missing } else { :target_ambiguous }
-}
-
-// Whether `after` is `before` with this change made at its target, and nowhere else.
-spec fn is_edited_at(before: [Line], after: [Line], change: Change, place: Place) -> Bool {
-  match change {
-    :insert_before(Edit { target, wording }) =>
-      is_spliced(before, after, place, target.size, wording.bytes + target.bytes)
-    :insert_after(Edit { target, wording }) =>
-      is_spliced(before, after, place, target.size, target.bytes + wording.bytes)
-    :delete(Target { target }) => is_spliced(before, after, place, target.size, [])
-    :replace(Edit { target, wording }) => is_spliced(before, after, place, target.size, wording)
-    :insert_clauses(NewClauses { clauses, .. }) => place.clause < before.size
-      and after == before[..place.clause + 1] + clauses + before[place.clause + 1..]
-    :add_section(_) | :replace_section(_) | :delete_section | :renumber(_) => false
-  }
-}
-
-// Whether `now` is what the amendment asks for, of a section that stood as `was`.
-spec fn is_carried_out(amendment: Amendment, was: Version?, now: Version) -> Bool {
-  change = amendment.change
-  if change is :add_section(Clauses { clauses }) {
-    return now.number == amendment.section and now.clauses?.value == clauses
-  }
-
-  some(Version { id, number, clauses: some(before), .. }) = was else return false
-  if now.id != id { return false }
-  if change is :renumber(NewNumber { to }) { return now.number == to and now.clauses == before }
-  if now.number != number { return false }
-
-  after = now.clauses else return change is :delete_section
-  if target_of(change) is some(target) {
-    return every place: Place {
-      if is_only_at(before.value, target, place) {
-        is_edited_at(before.value, after.value, change, place)
-      }
-    }
-  }
-
-  match change {
-    :replace_section(Clauses { clauses }) => after.value == clauses
-    :insert_clauses(NewClauses { clauses, .. }) => after.value == before.value + clauses
-    else => false
-  }
-}
-
-// The number that an amendment gives to a section.
-spec fn number_given(amendment: Amendment) -> Number? {
-  match amendment.change {
-    :add_section(_) => amendment.section
-    :renumber(NewNumber { to }) => to
-    else => none
-  }
 }
 
 fn Code.apply(edit self, amendment: Amendment) {

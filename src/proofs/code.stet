@@ -9,7 +9,7 @@ fn Code.applied(self, amendment: Amendment) -> Code? {
   code
 }
 
-// To a proof, this is none if the call doesn't return, so nothing has to assume that it does.
+// To a proof, this is also none if the call doesn't return.
 fn starting_code(edition: Edition) -> Code? {
   Code.unamended(edition) catch _ { return none }
 }

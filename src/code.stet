@@ -27,6 +27,8 @@ pub data Finding { version: Version?, history: List<Entry> }
 
 // There are none if the section didn't exist, or had been deleted.
 pub fn Finding.clauses(self) -> [Line] {
+  claim if @version?.clauses is some(all) { result == all.value } else { result.is_empty() }
+
   if @version is some(version) and version.clauses is some(clauses) { clauses.value } else { [] }
 }
 
@@ -280,6 +282,26 @@ fn Code.amended(self, subject: Version?, amendment: Amendment) -> Version fails 
 // Finds the last section to have had this number, as it stood on `date`, whatever its number by
 // then.
 fn Code.find(self, number: Str, date: Date) -> Version? {
+  claim (result is not none)
+    == @versions.any(version => version.since <= date and version.number == number)
+
+  // Nobody is given a section that never had their number.
+  claim if result is some(found) {
+    any version in @versions {
+      version.id == found.id and version.since <= date and version.number == number
+    }
+  }
+
+  // A section that's in force is always found by its own number, as it was last amended.
+  claim every at, version in @versions {
+    if is_current(@versions, at)
+        and version.clauses is not none
+        and version.since <= date
+        and version.number == number {
+      result == version
+    }
+  }
+
   named = try @versions.last_where(version => version.since <= date and version.number == number)
   @versions.last_where(version => version.since <= date and version.id == named.id)
 }

@@ -81,12 +81,26 @@ Amendments apply in order of their effective dates, and on one day in the file's
 A target has to appear exactly once in its section, within one clause, and as whole words, so "6 inches" isn't found in "16 inches". No spaces are added or removed for you: insert `" or copper"`, with its space. An amendment that can't be applied changes nothing. It's logged at the start, and marked NOT APPLIED in the history.
 
 ## What's proved
-- Applying an amendment never changes the wording, number or history that's found for an earlier date.
-- An amendment whose target is nowhere in its section is recorded as failed. One that fails changes no section, and from its date on it's in the history that's found for its number or its section. Writing that history into the reply is only tested.
-- An answer begins with all of the wording that was found. Its parts join into exactly that answer, and a part is sent whole. A part ends inside a clause only if the clause wouldn't fit in one.
-- A part says that exceptions follow whenever a clause with "except", "exempt" or "unless" isn't complete by its end. Counting the items of a list as exceptions is only tested.
-- No reply is over 1,200 bytes, or over three times the size of its request.
+The proofs start from the files and the request as they were read, and cover the calls that return, so they don't rule out a panic or running out of memory. The numbers are those of the rules in NOTES.md.
 
-These are only tested: what each kind of amendment does, their order, following renumbered sections, matching whole words, reading the files and requests, and the sockets. One test compares the answers for generated amendments with a plain model's.
+1. **Earlier dates.** Adding, changing or removing amendments that take effect after a permit's date, anywhere in the file, doesn't change one byte of a reply for that date, so long as the server accepts the file.
+2. **The wording.** What's found for a date is the edition with just the amendments in force applied, by date and then in the file's order.
+   - An amendment is applied unless its section doesn't exist or is deleted, the number that it gives is in use, or its target doesn't match exactly once. Each kind does what the table above says, and changes no other wording and no other section.
+   - A section that's in force is found by its own number, and by an old one until that's given to another section.
+   - The answer begins with exactly that wording. The header has the section's number, and says whether it's in force or deleted.
+   - A match is the target's exact text, and never begins or ends between two ASCII letters or digits. Text always matches if it has a space or the clause's end on each side, even with one of `.,;:` after it, unless that space follows a digit and has no ASCII letter next. The other edges of words, such as hyphens, decimals, fractions and accents, are only tested.
+   - Files that could be read are refused just when the edition repeats a number, or an amendment is older than the edition.
+3. **Failed amendments.** One that can't be applied changes no section. From its date on, every answer for the number that it named, or for its section, gives its date and ordinance as NOT APPLIED with the right one of the five reasons, and counts it in `unapplied`. That a failed `add_section` also shows under the other numbers of the section that was in its way is only tested.
+4. **Parts.** They join into exactly the answer, each is sent whole, and each says how many there are. A part ends inside a clause only if the clause wouldn't fit in one.
+5. **Exceptions.** A part says that exceptions follow whenever a clause with "except", "exempt" or "unless" isn't complete by its end. If a clause has "exception", or has "except" and ends with a colon, that goes for all the rest of the section. Other ways to open a list are only tested.
+6. **Floods.** Handling a request sends at most one reply, to its sender, and nothing else sends any. No reply is over 1,200 bytes, or over three times the size of its request.
+
+These are only tested too:
+- reading the files and the requests, receiving on the socket, and that a reply does go out
+- the words of each reason and instruction, the history's lines for amendments that were applied, its order, and that it has nothing unrelated
+- `number-reused` and what the history says of a number's earlier sections
+- `clause-continues`, the statuses `no-such-section` and `before-edition`, and the errors
+
+One test generates amendments of every kind, and compares the wording, the history and the header's first four fields with a plain model's. That an edited clause is still one line is checked at run time.
 
 A test runs the built server with 20,000 sections and 40,000 amendments. At that size it starts in about 3 seconds, takes about 120 MB, and answers in half a millisecond. The time to start grows with the square of the size.

@@ -42,6 +42,15 @@ test "a part that ends inside an exception, or inside a list of them, says that 
   expect warnings(code_of([("1", "Exceptions:\n1. {filler}\n2. {filler}")], [])) == ["yes", "no"]
 }
 
+test "a list of exceptions is warned of even if an ordinary sentence opens it" {
+  opening = each(
+    "Sleeve it, except in the cases in items 1 and 2.",
+    "Sheds are exempt where both conditions are met.",
+    "Work exempt from permit.\nA permit shall not be required for:",
+  )
+  expect warnings(code_of([("1", "{opening}\n1. {filler}\n2. {filler}")], [])) == ["yes", "no"]
+}
+
 test "the warning goes by the amended wording, and not by the history" {
   added = amend("2019-01-01", "1", replacing("Always.", "Unless buried."))
   expect warnings(code_of([("1", "{filler}\n{filler}Always.")], [added])) == ["yes", "no"]

@@ -83,8 +83,8 @@ pub fn assemble(code: Code, number: Number, date: Date) -> Answer {
     if exceptions.is_exception(clause) { written(found[..at + 1]).size <= result.exceptions_end }
   }
 
-  // Nor does any item under a heading such as "Exceptions:".
-  claim if any clause in found { exceptions.is_heading(clause) } {
+  // Any clause after an exception may be one of its items, so none of them goes past it either.
+  claim if any clause in found { exceptions.is_exception(clause) } {
     result.exceptions_end == written(found).size
   }
 

@@ -50,9 +50,9 @@ A reply is one datagram of UTF-8: a line that repeats the number and the date, a
 | `digest` | The first 16 hex digits of the whole answer's SHA-256. |
 | `part` | Which part this is, and how many there are. |
 | `clause-continues` | `yes` if this part ends inside a clause, which happens only to a clause that's too long for a part of its own. |
-| `exceptions-follow` | `yes` if a later part has an exception, or the rest of one. |
+| `exceptions-follow` | `yes` if a later part may have an exception, or the rest of one. |
 
-An exception is a clause that has "except", "exempt" or "unless" in it. If it may open a list, as "Exceptions:" does, the rest of the section counts as exceptions too.
+An exception is a clause that has "except", "exempt" or "unless" in it. Any clause after it may be one of its items, so the rest of the section's wording counts too.
 
 | Error | Meaning |
 |-|-|
@@ -92,7 +92,7 @@ The proofs start from the files and the request as they were read, and cover the
    - Files that could be read are refused just when the edition repeats a number, or an amendment is older than the edition.
 3. **Failed amendments.** One that can't be applied changes no section. From its date on, every answer for the number that it named, or for its section, gives its date and ordinance as NOT APPLIED with the right one of the five reasons, and counts it in `unapplied`. That a failed `add_section` also shows under the other numbers of the section that was in its way is only tested.
 4. **Parts.** They join into exactly the answer, each is sent whole, and each says how many there are. A part ends inside a clause only if the clause wouldn't fit in one.
-5. **Exceptions.** A part says that exceptions follow whenever a clause with "except", "exempt" or "unless" isn't complete by its end. If a clause has "exception", or has "except" and ends with a colon, that goes for all the rest of the section. Other ways to open a list are only tested.
+5. **Exceptions.** If a section has a clause with "except", "exempt" or "unless", a part says that exceptions follow just when more of the wording is still to come.
 6. **Floods.** Handling a request sends at most one reply, to its sender, and nothing else sends any. No reply is over 1,200 bytes, or over three times the size of its request.
 
 These are only tested too:

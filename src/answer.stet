@@ -18,7 +18,7 @@ pub data Answer {
   is_reused: Bool,  // whether another section had the number that was asked for
   unapplied: Size,  // how many amendments in the history couldn't be applied
   text: Text,
-  exceptions_end: Size,  // where in the text the last exception ends, or 0 if there's none
+  exceptions_end: Size,  // how far into the text the exceptions may go, or 0 if there are none
 }
 
 // The words that tell an inspector that an amendment failed.
@@ -76,20 +76,17 @@ fn history_text(finding: Finding) -> Text {
 }
 
 pub fn assemble(code: Code, number: Number, date: Date) -> Answer {
-  // The text begins with all of the wording that was found, and no exception goes past the mark.
+  // The text begins with all of the wording that was found.
   spec found = code.look_up(number, date).clauses()
   claim written(found).is_prefix_of(result.text)
-  claim every at, clause in found {
-    if exceptions.is_exception(clause) { written(found[..at + 1]).size <= result.exceptions_end }
-  }
-
-  // Any clause after an exception may be one of its items, so none of them goes past it either.
-  claim if any clause in found { exceptions.is_exception(clause) } {
-    result.exceptions_end == written(found).size
-  }
 
   // Nothing is added to that wording.
   claim (written(found) + "\nEdition: ".bytes).is_prefix_of(result.text)
+
+  // Any clause after an exception may be one of its items, so none of them goes past the mark. A
+  // section with no exception has no warning.
+  spec has_exception = any clause in found { exceptions.is_exception(clause) }
+  claim result.exceptions_end == if has_exception { written(found).size } else { 0 }
 
   // Each failed amendment that was found is written out, and counted.
   spec history = code.look_up(number, date).history
@@ -104,13 +101,18 @@ pub fn assemble(code: Code, number: Number, date: Date) -> Answer {
 
   finding = code.look_up(number, date)
   clauses = finding.clauses()
+  wording = wording_text(clauses)
   edition = "Edition: {code.title}, in force from {code.effective}"
   Answer {
     status: status_of(code, finding, date),
     section: finding.version?.number else number,
     is_reused: finding.history.any(entry => is_about_another_section(entry, finding)),
     unapplied: finding.history.count(entry => entry.problem is not none),
-    text: "{wording_text(clauses)}\n{edition}\n{history_text(finding)}",
-    exceptions_end: wording_text(clauses[..exceptions.clauses_to_read(clauses)]).size,
+    text: "{wording}\n{edition}\n{history_text(finding)}",
+    exceptions_end: if clauses.any(clause => exceptions.is_exception(clause)) {
+      wording.size
+    } else {
+      0
+    },
   }
 }

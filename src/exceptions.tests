@@ -1,15 +1,14 @@
-test "a section with no exception needs no warning" {
-  expect clauses_to_read([]) == 0
-  expect clauses_to_read(["Pipe shall be as follows:", "1. Steel.", "2. Copper."]) == 0
+test "a clause with none of the words isn't an exception" {
+  expect not is_exception(each("Pipe shall be as follows:", "1. Steel.", "2. Copper."))
 }
 
-test "an exception within a sentence ends with its clause" {
-  clause = each("Sleeve it, except in sand.", "UNLESS buried, paint it.", "Sheds are exempt.")
-  expect clauses_to_read(["Scope.", Line(clause), "Test it."]) == 2
-  expect clauses_to_read([Line(clause), "Scope.", Line(clause), "Test it."]) == 3
+test "an exception may be within a sentence" {
+  expect is_exception(
+    each("Sleeve it, except in sand.", "UNLESS buried, paint it.", "Sheds are exempt.")
+  )
 }
 
-test "everything after the start of a list of exceptions is one of them" {
+test "the start of a list of exceptions is one" {
   opening = each(
     "Exceptions:",
     "EXCEPTIONS",
@@ -20,5 +19,5 @@ test "everything after the start of a list of exceptions is one of them" {
     "Sleeve it unless it's listed below.",
     "Sleeve it unless one of these holds",
   )
-  expect clauses_to_read(["Scope.", Line(opening), "1. Sheds.", "2. Barns."]) == 4
+  expect is_exception(opening)
 }

@@ -29,12 +29,12 @@ fn warnings(code: Code) -> List<Text> {
   fetch_parts(code, "1 2020-01-01").map(reply => field(reply, "exceptions-follow"))
 }
 
-test "each part before the end of the last exception says that exceptions follow" {
+test "if a section has an exception, each part before the end of its wording says so" {
   expect warnings(code_of([("1", "{filler}\n{filler}")], [])) == ["no", "no"]
   expect warnings(code_of([("1", "{filler}\n{filler}\n{filler}\nException: Sheds.")], []))
     == ["yes", "yes", "no"]
   expect warnings(code_of([("1", "{filler}\n{filler}Except sheds.\n{filler}")], []))
-    == ["yes", "no", "no"]
+    == ["yes", "yes", "no"]
 }
 
 test "a part that ends inside an exception, or inside a list of them, says that exceptions follow" {

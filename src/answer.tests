@@ -76,3 +76,22 @@ test "each amendment that fails is reported with its own reason" {
 
     """
 }
+
+test "a renumbering that fails is reported under the number that it would have given" {
+  code = code_of(
+    [("1", "Use steel."), ("2", "Use brass.")],
+    [
+      amend("2019-01-01", "1", renumbering("2")),
+      amend("2019-01-01", "2", renumbering("3")),
+      amend("2019-01-01", "9", renumbering("4")),
+    ],
+  )
+  (number, failure): (Number, Str) = each(
+    ("2", "that number was in use: renumber 1 as 2"),
+    ("3", "that number was in use: renumber 1 as 2"),
+    ("4", "there was no such section: renumber 9 as 4"),
+  )
+  answer = assemble(code, number, date("2019-01-01"))
+  expect answer.unapplied == 1 and not answer.is_reused
+  expect answer.text.contains("NOT APPLIED, as {failure}")
+}

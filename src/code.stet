@@ -327,11 +327,12 @@ pub fn Code.look_up(self, number: Str, date: Date) -> Finding {
   claim if result.version is some(version) { version.since <= date }
   claim every entry in result.history { entry.amendment.effective <= date }
 
-  // Whoever asks for a number hears of every failed amendment to that number or to its section.
+  // Whoever asks for a number hears of every failed amendment that mentions it, or is to its
+  // section.
   claim every entry in @history {
     if entry.problem is not none
         and entry.amendment.effective <= date
-        and (entry.amendment.section == number
+        and (mentions(entry.amendment, number)
           or (result.version is some(version) and entry.section == version.id)) {
       result.history.has(entry)
     }

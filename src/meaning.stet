@@ -82,3 +82,8 @@ spec fn number_given(amendment: Amendment) -> Number? {
     else => none
   }
 }
+
+// Whether someone who has read the amendment might ask for this number.
+pub spec fn mentions(amendment: Amendment, number: Str) -> Bool {
+  amendment.section == number or (number_given(amendment) is some(given) and given == number)
+}

@@ -79,7 +79,11 @@ fn Binder.carry_out(edit self, step: Step) fails Problem {
       page = Page { ..page, clauses: [], is_repealed: true }
     }
     :renumber(label) => {
-      if @is_in_use(label) { fail :number_taken }
+      if @pages.find_where(other => other.label == label and not other.is_repealed) is some(other) {
+        @pages[other].notes.push(note)
+        fail :number_taken
+      }
+
       @cards[page.label].notes.push(note)
       @cards[label].pages.push(at)
       page.label = label
@@ -115,6 +119,7 @@ fn replay(steps: [Step], last_year: Year) -> Binder {
       binder.carry_out(step) catch problem {
         outcome.problem = problem
         binder.cards[step.label].notes.push(binder.outcomes.size)
+        if step.action is :renumber(label) { binder.cards[label].notes.push(binder.outcomes.size) }
       }
 
       binder.outcomes.push(outcome)

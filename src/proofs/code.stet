@@ -107,11 +107,13 @@ pub proof fn obstacle_is_found(
   at: Size,
   amendment: Amendment,
   problem: Problem,
+  number: Number,
   date: Date,
 ) {
   require is_obstructed(edition, amendments, at, amendment, problem), amendment.effective <= date
+  require mentions(amendment, number)
   claim if Code(edition, amendments) returns code {
-    any entry in code.look_up(amendment.section, date).history {
+    any entry in code.look_up(number, date).history {
       entry.amendment == amendment and entry.problem == problem
     }
   }

@@ -20,20 +20,23 @@ pub proof fn later_amendments_change_no_reply(
 }
 
 // An amendment in the file that can't be applied, as when its target wording is missing, is
-// reported in every answer for its number from its date on, whatever is passed after it.
+// reported in every answer for a number that it mentions from its date on, whatever is passed after
+// it.
 pub proof fn failed_amendment_is_reported(
   edition: Edition,
   amendments: [Amendment],
   at: Size,
   amendment: Amendment,
   problem: Problem,
+  number: Number,
   date: Date,
 ) {
   require is_obstructed(edition, amendments, at, amendment, problem), amendment.effective <= date
+  require mentions(amendment, number)
   claim if Code(edition, amendments) returns code
-      and answer.assemble(code, amendment.section, date) returns whole {
+      and answer.assemble(code, number, date) returns whole {
     whole.unapplied > 0 and whole.text.bytes.contains(answer.report(amendment, problem))
   }
 
-  obstacle_is_found(edition, amendments, at, amendment, problem, date)
+  obstacle_is_found(edition, amendments, at, amendment, problem, number, date)
 }

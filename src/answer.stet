@@ -106,7 +106,9 @@ pub fn assemble(code: Code, number: Number, date: Date) -> Answer {
   Answer {
     status: status_of(code, finding, date),
     section: finding.version?.number else number,
-    is_reused: finding.history.any(entry => is_about_another_section(entry, finding)),
+    is_reused: finding.history.any(
+      entry => entry.problem is none and is_about_another_section(entry, finding)
+    ),
     unapplied: finding.history.count(entry => entry.problem is not none),
     text: "{wording}\n{edition}\n{history_text(finding)}",
     exceptions_end: if clauses.any(clause => exceptions.is_exception(clause)) {

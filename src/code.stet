@@ -21,6 +21,7 @@ pub data Entry {
   section: SectionId?,  // the section that it was taken to mean
   number: Number,       // that section's number at the time, or else the number that it gave
   problem: Problem?,
+  in_the_way: SectionId? = none,  // the section that kept a renumbering from being applied
 }
 
 pub data Finding { version: Version?, history: List<Entry> }
@@ -235,7 +236,13 @@ fn Code.apply(edit self, amendment: Amendment) {
   }
 
   version = @amended(subject, amendment) catch problem {
-    return @history.push(Entry { ..entry, problem })
+    rival = if problem is :number_taken and amendment.change is :renumber(NewNumber { to }) {
+      @holder(to, amendment.effective)
+    } else {
+      none
+    }
+
+    return @history.push(Entry { ..entry, problem, in_the_way: rival?.id })
   }
 
   @history.push(Entry { ..entry, section: version.id })
@@ -313,10 +320,15 @@ fn Code.holder(self, number: Str, date: Date) -> Version? {
 }
 
 // Besides the section's own amendments, someone who asks for a number needs to hear of any that
-// gave that number and failed, and of what became of the sections that had it before.
+// mentioned that number and failed, and of what became of the sections that had it before. Once a
+// section has blocked a renumbering, later amendments to it may have been meant for the other one.
 fn Entry.concerns(self, number: Str, section: SectionId?) -> Bool {
-  if section is not none and @section == section { return true }
-  if @problem is not none { return @amendment.section == number }
+  if section is not none and (@section == section or @in_the_way == section) { return true }
+  if @problem is not none {
+    return @amendment.section == number
+      or (@amendment.change is :renumber(NewNumber { to }) and to == number)
+  }
+
   @number == number and @amendment.change is :renumber(_) | :delete_section
 }
 

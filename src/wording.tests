@@ -43,6 +43,12 @@ test "part of a word or a number isn't a match" {
     ("1\u{a0}1/2 inch", "1/2 inch"),
     ("1\u{2044}2 inch", "2 inch"),
     ("1 1\u{2044}2 inch", "1\u{2044}2 inch"),
+    ("1\u{2009}½ inch", "½ inch"),
+    ("1 ¹/₂ inch", "¹/₂ inch"),
+    ("rated for -40°F", "40°F"),
+    ("1\u{202f}500 mm", "500 mm"),
+    ("6–12 inches", "12 inches"),
+    ("a slope of 1:12", "a slope of 1"),
     ("non-metallic", "metallic"),
     ("non\u{2010}metallic", "metallic"),
     ("non\u{2011}metallic", "metallic"),
@@ -56,6 +62,7 @@ test "part of a word or a number isn't a match" {
 test "part of a number doesn't make a real match ambiguous" {
   expect replace_target(["16 inches or 6 inches"], "6 inches", "8 inches")
     == ["16 inches or 8 inches"]
+  expect replace_target(["from -40°F to 40°F"], "40°F", "50°F") == ["from -40°F to 50°F"]
 }
 
 test "wording that's there twice is ambiguous, even if the two overlap" {

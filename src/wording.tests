@@ -78,3 +78,85 @@ test "new clauses go after the one that holds the target" {
 test "a whole clause can always be quoted" (clause: Line, replacement: Line) {
   expect replace_target([clause], clause, replacement) == [replacement]
 }
+
+// The ways that a printed code writes a quantity.
+table Dash    | mark: Str {
+  hyphen      | "-"
+  typeset     | "\u{2010}"
+  no_break    | "\u{2011}"
+  figure_dash | "\u{2012}"
+  en_dash     | "–"
+  minus_sign  | "−"
+}
+
+table Space | mark: Str {
+  no_break  | "\u{a0}"
+  figure    | "\u{2007}"
+  thin      | "\u{2009}"
+  hair      | "\u{200a}"
+  narrow    | "\u{202f}"
+}
+
+table Slash | mark: Str {
+  typed     | "/"
+  fraction  | "\u{2044}"
+  division  | "\u{2215}"
+}
+
+type Fraction = half | eighth | level(u8, Slash, u8) | raised(Slash)
+
+type Amount =
+  | whole(u8)
+  | decimal(u8?, u8)
+  | thousands(u8, Space?)
+  | fraction(Fraction)
+  | spaced(u8, Space?, Fraction)
+  | hyphenated(u8, Dash, Fraction)
+
+type Quantity = plain(Amount) | negative(Dash, Amount) | range(Amount, Dash, Amount) | ratio(u8, u8)
+
+fn Fraction.printed(self) -> Text {
+  match self {
+    :half => "½"
+    :eighth => "⅛"
+    :level(top, slash, bottom) => "{top}{slash.mark}{bottom}"
+    :raised(slash) => "¹⁵{slash.mark}₁₆"
+  }
+}
+
+fn Amount.printed(self) -> Text {
+  match self {
+    :whole(number) => "{number}"
+    :decimal(some(units), places) => "{units}.{places}"
+    :decimal(none, places) => ".{places}"
+    :thousands(count, space) => "{count}{space?.mark else ","}500"
+    :fraction(part) => part.printed()
+    :spaced(units, space, part) => "{units}{space?.mark else " "}{part.printed()}"
+    :hyphenated(units, dash, part) => "{units}{dash.mark}{part.printed()}"
+  }
+}
+
+fn Quantity.printed(self) -> Text {
+  match self {
+    :plain(amount) => amount.printed()
+    :negative(dash, amount) => "{dash.mark}{amount.printed()}"
+    :range(low, dash, high) => "{low.printed()}{dash.mark}{high.printed()}"
+    :ratio(rise, run) => "{rise}:{run}"
+  }
+}
+
+test "a quantity can be quoted whole, and no piece of it can, however it's printed" (
+  quantity: Quantity,
+) {
+  (before, after) =
+    each(("", ""), ("Allow ", " psi"), ("Allow (", "°F)"), ("Allow\u{a0}", ", or more"))
+  whole = quantity.printed()
+  clause = Line("{before}{whole}{after}")
+  expect replace_target([clause], Line(whole), "x") == [Line("{before}x{after}")]
+
+  for cut in 1..whole.size {
+    head = whole.slice(0, cut) else continue
+    expect replace_target([clause], Line("{before}{head}"), "x") fails :target_missing
+    expect replace_target([clause], Line("{whole[cut..]}{after}"), "x") fails :target_missing
+  }
+}

@@ -3,8 +3,6 @@ import unicode
 import ./amendment { Problem }
 import ./edition { Line }
 
-const digits = ascii_set("0123456789")
-
 // Where some wording is: in which clause, and at which of that clause's bytes.
 pub data Place { clause: Size, start: Size }
 
@@ -12,31 +10,57 @@ spec fn Place.is_before(self, clause: Int, start: Int) -> Bool {
   @clause < clause or (@clause == clause and @start < start)
 }
 
-// A fraction such as ½ counts too, and so does a combining accent.
+// A fraction such as ½ counts, and so do the raised and lowered digits of ¹/₂.
+fn is_numeral(c: Char) -> Bool { unicode.is_digit(c) or unicode.category(c) is :other_number }
+
+// A combining accent counts too.
 fn is_word_char(c: Char) -> Bool {
-  unicode.is_letter(c)
-    or unicode.is_digit(c)
-    or unicode.category(c) is :other_number | :nonspacing_mark
+  unicode.is_letter(c) or is_numeral(c) or unicode.category(c) is :nonspacing_mark
 }
 
-// Whether `mark` holds one word or number together, as in non-metallic, 1,500, 2.5 or 1 1/2.
-// Typeset text has hyphens, a fraction slash and a no-break space of its own.
+// Typeset text has several forms of each mark. An em dash isn't one, since it only parts words.
+fn plain_form(mark: Char) -> Char {
+  match mark {
+    '\u{2010}'..='\u{2013}' | '\u{2212}' => '-'
+    '\u{2044}' | '\u{2215}' => '/'
+    '’' => '\''
+    '\u{2007}' | '\u{2009}' | '\u{200a}' | '\u{202f}' => '\u{a0}'  // a no-break space
+    else => mark
+  }
+}
+
+// Whether `mark` holds one word or number together, as in non-metallic, 1,500, 2.5, 1:12 or 1 1/2.
+// Print sets off thousands with a space, but a plain one may just be between two numbers.
 fn is_joint(before: Str, mark: Char, after: Str) -> Bool {
   left = last_char(before) else ' '
   right = first_char(after) else ' '
-  match mark {
-    '-' | '\u{2010}' | '\u{2011}' | '\'' | '’' => is_word_char(left) and is_word_char(right)
-    ',' | '/' | '\u{2044}' => left.is_digit() and right.is_digit()
+  match plain_form(mark) {
+    '-' => is_word_char(left) and (is_word_char(right) or starts_with_number(after))
+    '\'' => is_word_char(left) and is_word_char(right)
+    ',' | ':' => left.is_digit() and right.is_digit()
+    '/' => is_numeral(left) and is_numeral(right)
     '.' => is_word_char(left) and right.is_digit()
-    ' ' | '\u{a0}' => left.is_digit() and starts_with_fraction(after)
+    ' ' => left.is_digit() and starts_with_fraction(after)
+    '\u{a0}' => left.is_digit() and is_numeral(right)
     else => false
   }
 }
 
+fn starts_with_number(text: Str) -> Bool {
+  first_char(text.trim_prefix(".")) is some(first) and is_numeral(first)
+}
+
 fn starts_with_fraction(text: Str) -> Bool {
+  claim if result { text.get(0) is some('0'..='9' | 0x80..=0xff) }
+
   if first_char(text) is some('¼'..='¾' | '⅐'..='⅞') { return true }
-  rest = text.trim_start_chars(digits)
-  rest.size < text.size and first_char(rest) is some('/' | '\u{2044}')
+  var has_numerator = false
+  for c in text.chars {
+    if not is_numeral(c) { return has_numerator and plain_form(c) == '/' }
+    has_numerator = true
+  }
+
+  false
 }
 
 fn first_char(text: Str) -> Char? {
@@ -55,6 +79,7 @@ fn is_inside_word(clause: Str, at: Size) -> Bool {
   right = after.next_char() else return false
   (is_word_char(left) and is_word_char(right))
     or (left == '.' and right.is_digit())  // A number such as .5 begins at its point.
+    or (plain_form(left) == '-' and starts_with_number(clause[at..]))  // -40 begins at its sign.
     or is_joint(before, left, clause[at..])
     or is_joint(clause[..at], right, after)
 }

@@ -12,6 +12,7 @@ test "the start of a list of exceptions is one" {
   opening = each(
     "Exceptions:",
     "EXCEPTIONS",
+    "Ex\u{ad}cep\u{ad}tions:",
     "Exception No. 1: Sheds.",
     "Exemptions.",
     "Sleeve it, except in:",

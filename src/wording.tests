@@ -53,6 +53,7 @@ test "part of a word or a number isn't a match" {
     ("non\u{2010}metallic", "metallic"),
     ("non\u{2011}metallic", "metallic"),
     ("ungrounded", "grounded"),
+    ("un\u{ad}grounded", "grounded"),
     ("the owner’s", "the owner"),
     ("façade", "fa"),
   )

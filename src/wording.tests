@@ -60,6 +60,13 @@ test "part of a word or a number isn't a match" {
   expect replace_target([Line(clause)], Line(target), "x") fails :target_missing
 }
 
+test "a soft hyphen doesn't divide a word, wherever it is" {
+  word = each("ungrounded", "non-metallic", "owner's")
+  cut = each(1..word.size)
+  clause = Line("Use {word[..cut]}\u{ad}{word[cut..]} pipe.")
+  expect replace_target([clause], Line(each(word[..cut], word[cut..])), "x") fails :target_missing
+}
+
 test "part of a number doesn't make a real match ambiguous" {
   expect replace_target(["16 inches or 6 inches"], "6 inches", "8 inches")
     == ["16 inches or 8 inches"]

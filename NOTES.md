@@ -20,5 +20,6 @@
 - A clause that an amendment leaves blank is dropped. A section that loses all its clauses that way is still in force, with no wording.
 - Section numbers and targets are compared exactly, including their case.
 - A target can't be part of a hyphenated word, a decimal, a fraction, a range (6–12), a ratio (1:12) or a number in thousands, whether that's typed (1 1/2) or typeset (1 ½). A number such as .5 begins at its point, and -40 at its sign.
+- A soft hyphen doesn't divide a word or hide an exception, but a target has to quote it.
 - The server refuses to start if the edition uses a number twice, or an amendment takes effect before the edition does.
 - A clause that's too long for a part is cut after a sentence or a semicolon if it can be, or else after a word, or else between characters.

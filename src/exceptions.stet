@@ -10,6 +10,6 @@ pub fn is_exception(clause: Str) -> Bool {
     result
   }
 
-  text = clause.lower_ascii()
+  text = clause.replace(soft_hyphen, "").lower_ascii()
   ["except", "exempt", "unless"].any(word => text.contains(word))
 }

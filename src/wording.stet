@@ -13,9 +13,9 @@ spec fn Place.is_before(self, clause: Int, start: Int) -> Bool {
 // A fraction such as ½ counts, and so do the raised and lowered digits of ¹/₂.
 fn is_numeral(c: Char) -> Bool { unicode.is_digit(c) or unicode.category(c) is :other_number }
 
-// A combining accent counts too.
+// A combining accent counts too, and so does a soft hyphen.
 fn is_word_char(c: Char) -> Bool {
-  unicode.is_letter(c) or is_numeral(c) or unicode.category(c) is :nonspacing_mark
+  unicode.is_letter(c) or is_numeral(c) or unicode.category(c) is :nonspacing_mark or c == '\u{ad}'
 }
 
 // Typeset text has several forms of each mark. An em dash isn't one, since it only parts words.

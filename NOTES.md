@@ -1,10 +1,14 @@
 # Notes
 
 ## Open questions
-- **Should today's number find a section for a permit from before the renumbering?** It doesn't. A renumbering is an amendment, and an amendment never affects an earlier date. An old number does find the section afterwards.
-- **What marks an exception?** The spec doesn't say, so the server goes by the words of the amended text, and warns too often sooner than too seldom. An exception that uses none of the words "except", "exempt" and "unless" isn't recognized.
-- **Do subsections move or go with their parent?** They don't. 604.4 and 604.4.1 are separate sections, so an ordinance that renumbers or repeals both is entered as two amendments.
+- **Should today's number find a section for a permit from before the renumbering?** It doesn't. A renumbering is an amendment, and an amendment never affects an earlier date. An old number does find the section afterwards. So if another section had today's number on the permit's date, the inspector gets that one, with no warning.
+- **What marks an exception?** The spec doesn't say, so the server goes by the words of the amended text, and warns too often sooner than too seldom. An exception that uses none of the words "except", "exempt" and "unless" isn't recognized, so "This shall not apply to sheds" draws no warning. Nothing marks where an exception ends, so the warning lasts to the end of the section's wording. Marking exceptions in the files would settle both.
+- **Do subsections move or go with their parent?** They don't. 604.4 and 604.4.1 are separate sections, so an ordinance that renumbers or repeals both is entered as two amendments. If the second is left out, 604.4.1 stays in force with no warning.
 - **Does an ordinance stand or fall as a whole?** It doesn't. If one of its amendments can't be applied, that one is reported and the others still apply.
+- **Do an ordinance's renumberings happen all at once?** They don't. To move 1 to 2 and 2 to 3, list the second first. In the other order, moving 1 is reported as NOT APPLIED.
+- **Should an amendment that's in the file twice apply once?** It's tried twice, so an insertion is made twice, and the history shows both.
+- **Is "210.8" a match in "210.8(A)"?** It is, so replacing it amends that cross-reference, and it's ambiguous in a section that has both. It isn't a match in "210.8.1".
+- **Is "1 500 mm" one number if its space is a plain one?** It isn't, because "NFPA 70 210.8" looks the same. So an amendment to "500 mm" changes it. That also goes for 6" in 5' 6", and for a fraction after two spaces.
 
 ## Rules that must always hold
 1. An amendment never affects a date before it took effect.
@@ -16,6 +20,7 @@
 
 ## Other rules
 - An amendment may name a section by an old number. It's applied to the section that an inspector would get for that number on that day, and the history gives both numbers.
+- A renumbering that fails is reported under both of its numbers, and with any section that was in its way.
 - A deleted section's number is free to use again. A section that's added under it is a new one.
 - A clause that an amendment leaves blank is dropped. A section that loses all its clauses that way is still in force, with no wording.
 - Section numbers and targets are compared exactly, including their case.

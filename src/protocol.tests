@@ -37,6 +37,24 @@ test "if a section has an exception, each part before the end of its wording say
     == ["yes", "yes", "no"]
 }
 
+// This clause leaves no room in its part for another, or for the edition's line.
+const long_clause = "Pipe shall be sleeved. ".repeat(34).trim_end()
+
+test "an exception in the next part is never denied, however it's worded" {
+  (exception, expected) = each(
+    ("This section shall not apply to sheds.", "maybe"),
+    ("Exception: Sheds of any size.", "yes"),
+  )
+  expect warnings(code_of([("1", "{long_clause}\n{exception}")], [])) == [expected, "no"]
+}
+
+test "no exceptions follow if only the history does" {
+  code = code_of([("1", long_clause)], [])
+  expect warnings(code) == ["no", "no"]
+  expect body(fetch_parts(code, "1 2020-01-01")[1])
+    == "Edition: Model Code, in force from 2018-01-01\n"
+}
+
 test "a part that ends inside an exception, or inside a list of them, says that exceptions follow" {
   expect warnings(code_of([("1", "Except in sheds, {filler}{filler}")], [])) == ["yes", "no"]
   expect warnings(code_of([("1", "Exceptions:\n1. {filler}\n2. {filler}")], [])) == ["yes", "no"]

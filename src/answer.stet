@@ -47,7 +47,7 @@ fn status_of(code: Code, finding: Finding, date: Date) -> Status {
   if version.clauses is none { :deleted } else { :in_force }
 }
 
-spec fn written(clauses: [Line]) -> [u8] { clauses.flat_map(clause => clause.bytes + ['\n']) }
+pub spec fn written(clauses: [Line]) -> [u8] { clauses.flat_map(clause => clause.bytes + ['\n']) }
 
 fn wording_text(clauses: [Line]) -> Text {
   claim result == written(clauses)

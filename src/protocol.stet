@@ -41,10 +41,14 @@ fn yes_or_no(fact: Bool) -> Str {
   if fact { "yes" } else { "no" }
 }
 
+spec fn Request.is_for_a_part_of(self, whole: Answer) -> Bool {
+  1 <= @part <= parts.split(whole.text).size
+    and (@digest is none or @digest == digest_of(whole.text))
+}
+
 fn render_part(request: Request, whole: Answer) -> Text {
   spec all = parts.split(whole.text)
-  spec is_valid = 1 <= request.part <= all.size
-    and (request.digest is none or request.digest == digest_of(whole.text))
+  spec is_valid = request.is_for_a_part_of(whole)
 
   // Each part is sent whole, and with a warning unless the handheld then has every exception.
   claim if is_valid {
@@ -97,6 +101,20 @@ pub fn reply_to(code: Code, datagram: [u8]) -> Text? {
       and datagram.strip_prefix("CITE ") is some(rest)
       and parse_request(rest) is some(asked) {
     result == render_part(asked, answer.assemble(code, asked.number, asked.date))
+  }
+
+  // Any wording may be an exception, so a part denies them just when it leaves none to come.
+  claim if datagram.size >= 400
+      and datagram.strip_prefix("CITE ") is some(rest)
+      and parse_request(rest) is some(asked) {
+    whole = answer.assemble(code, asked.number, asked.date)
+    all = parts.split(whole.text)
+    wording = answer.written(code.look_up(asked.number, asked.date).clauses())
+    if asked.is_for_a_part_of(whole) {
+      result is some(reply)
+        and reply.ends_with("exceptions-follow: no\n\n{all[asked.part - 1]}")
+          == (all[..asked.part].join("").size >= wording.size)
+    }
   }
 
   arguments = try datagram.strip_prefix(request_prefix)

@@ -2,7 +2,6 @@
 
 ## Open questions
 - **Should today's number find a section for a permit from before the renumbering?** It doesn't. A renumbering is an amendment, and an amendment never affects an earlier date. An old number does find the section afterwards. So if another section had today's number on the permit's date, the inspector gets that one, with no warning.
-- **What marks an exception?** The spec doesn't say, so the server goes by the words of the amended text, and warns too often sooner than too seldom. An exception that uses none of the words "except", "exempt" and "unless" isn't recognized, so "This shall not apply to sheds" draws no warning. Nothing marks where an exception ends, so the warning lasts to the end of the section's wording. Marking exceptions in the files would settle both.
 - **Do subsections move or go with their parent?** They don't. 604.4 and 604.4.1 are separate sections, so an ordinance that renumbers or repeals both is entered as two amendments. If the second is left out, 604.4.1 stays in force with no warning.
 - **Does an ordinance stand or fall as a whole?** It doesn't. If one of its amendments can't be applied, that one is reported and the others still apply.
 - **Do an ordinance's renumberings happen all at once?** They don't. To move 1 to 2 and 2 to 3, list the second first. In the other order, moving 1 is reported as NOT APPLIED.
@@ -15,7 +14,7 @@
 2. I get the edition's wording with every amendment in force on my permit's date applied in order, even if the section has been renumbered.
 3. An amendment whose target wording is missing changes nothing, and I'm told about it.
 4. The parts of a long answer join into exactly the full text, and no clause that fits in a part is cut.
-5. A partial reply always says when exceptions follow.
+5. A partial reply always says when exceptions follow. A part never says that none follow while any of the section's wording is still to come.
 6. Nobody can use the server to flood someone else: a reply is never more than three times the size of its request.
 
 ## Other rules
@@ -28,3 +27,4 @@
 - A soft hyphen doesn't divide a word or hide an exception, but a target has to quote it.
 - The server refuses to start if the edition uses a number twice, or an amendment takes effect before the edition does.
 - A clause that's too long for a part is cut after a sentence or a semicolon if it can be, or else after a word, or else between characters.
+- A clause's line break is part of the wording. So a part that stops just short of the last one says `clause-continues: yes`, and not `exceptions-follow: no`.

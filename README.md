@@ -50,9 +50,9 @@ A reply is one datagram of UTF-8: a line that repeats the number and the date, a
 | `digest` | The first 16 hex digits of the whole answer's SHA-256. |
 | `part` | Which part this is, and how many there are. |
 | `clause-continues` | `yes` if this part ends inside a clause, which happens only to a clause that's too long for a part of its own. |
-| `exceptions-follow` | `yes` if a later part may have an exception, or the rest of one. |
+| `exceptions-follow` | `no` if none of the section's wording is still to come, even if history is. Otherwise it's `yes` if the section has an exception that the server recognizes, and `maybe` if not. |
 
-An exception is a clause that has "except", "exempt" or "unless" in it. Any clause after it may be one of its items, so the rest of the section's wording counts too.
+**An inspector must read on after `maybe`, as well as after `yes`.** `yes` goes by three words only: "except", "exempt" and "unless", anywhere in the section's amended wording. An exception such as "This section shall not apply to sheds" has none of them, so it draws only `maybe`.
 
 | Error | Meaning |
 |-|-|
@@ -92,7 +92,7 @@ The proofs start from the files and the request as they were read, and cover the
    - Files that could be read are refused just when the edition repeats a number, or an amendment is older than the edition.
 3. **Failed amendments.** One that can't be applied changes no section. From its date on, every answer for its section or for a number that it mentions, old or new, gives its date and ordinance as NOT APPLIED with the right one of the five reasons, and counts it in `unapplied`. That it also shows under the other numbers of a section that was in its way is only tested.
 4. **Parts.** They join into exactly the answer, each is sent whole, and each says how many there are. A part ends inside a clause only if the clause, with its line break, wouldn't fit in one.
-5. **Exceptions.** If a section has a clause with "except", "exempt" or "unless", a part says that exceptions follow just when more of the wording is still to come.
+5. **Exceptions.** A part says `exceptions-follow: no` just when none of the section's wording is still to come. Any other part says `yes` if the section has a clause with "except", "exempt" or "unless", and `maybe` if it hasn't.
 6. **Floods.** Handling a request sends at most one reply, to its sender, and nothing else sends any. No reply is over 1,200 bytes, or over three times the size of its request.
 
 These are only tested too:

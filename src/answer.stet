@@ -18,7 +18,8 @@ pub data Answer {
   is_reused: Bool,  // whether another section had the number that was asked for
   unapplied: Size,  // how many amendments in the history couldn't be applied
   text: Text,
-  exceptions_end: Size,  // how far into the text the exceptions may go, or 0 if there are none
+  wording_size: Size,   // how much of the text is the section's wording
+  has_exception: Bool,  // whether any of its clauses was recognized as one
 }
 
 // The words that tell an inspector that an amendment failed.
@@ -83,10 +84,9 @@ pub fn assemble(code: Code, number: Number, date: Date) -> Answer {
   // Nothing is added to that wording.
   claim (written(found) + "\nEdition: ".bytes).is_prefix_of(result.text)
 
-  // Any clause after an exception may be one of its items, so none of them goes past the mark. A
-  // section with no exception has no warning.
-  spec has_exception = any clause in found { exceptions.is_exception(clause) }
-  claim result.exceptions_end == if has_exception { written(found).size } else { 0 }
+  // The warning of exceptions goes by all of that wording, and by none of the history.
+  claim result.wording_size == written(found).size
+  claim result.has_exception == any clause in found { exceptions.is_exception(clause) }
 
   // Each failed amendment that was found is written out, and counted.
   spec history = code.look_up(number, date).history
@@ -111,10 +111,7 @@ pub fn assemble(code: Code, number: Number, date: Date) -> Answer {
     ),
     unapplied: finding.history.count(entry => entry.problem is not none),
     text: "{wording}\n{edition}\n{history_text(finding)}",
-    exceptions_end: if clauses.any(clause => exceptions.is_exception(clause)) {
-      wording.size
-    } else {
-      0
-    },
+    wording_size: wording.size,
+    has_exception: clauses.any(clause => exceptions.is_exception(clause)),
   }
 }

@@ -6,9 +6,7 @@ const soft_hyphen = "\u{ad}"
 
 pub fn is_exception(clause: Str) -> Bool {
   spec lower = clause.replace(soft_hyphen, "").lower_ascii()
-  claim if lower.contains("except") or lower.contains("exempt") or lower.contains("unless") {
-    result
-  }
+  claim result == (lower.contains("except") or lower.contains("exempt") or lower.contains("unless"))
 
   text = clause.replace(soft_hyphen, "").lower_ascii()
   ["except", "exempt", "unless"].any(word => text.contains(word))

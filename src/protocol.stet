@@ -41,6 +41,13 @@ fn yes_or_no(fact: Bool) -> Str {
   if fact { "yes" } else { "no" }
 }
 
+// No list of words finds every exception, so only the end of the wording rules them out. Any clause
+// after an exception may be one of its items, so `yes` lasts until then too.
+fn exceptions_follow(whole: Answer, part_end: Int) -> Str {
+  if part_end >= whole.wording_size { return "no" }
+  if whole.has_exception { "yes" } else { "maybe" }
+}
+
 spec fn Request.is_for_a_part_of(self, whole: Answer) -> Bool {
   1 <= @part <= parts.split(whole.text).size
     and (@digest is none or @digest == digest_of(whole.text))
@@ -50,12 +57,11 @@ fn render_part(request: Request, whole: Answer) -> Text {
   spec all = parts.split(whole.text)
   spec is_valid = request.is_for_a_part_of(whole)
 
-  // Each part is sent whole, and with a warning unless the handheld then has every exception.
+  // Each part is sent whole, and with a warning unless the handheld then has all of the wording.
   claim if is_valid {
-    is_owed = all[..request.part].join("").size < whole.exceptions_end
-    result.ends_with(
-      "exceptions-follow: {if is_owed { "yes" } else { "no" }}\n\n{all[request.part - 1]}"
-    )
+    is_owed = all[..request.part].join("").size < whole.wording_size
+    warning = if not is_owed { "no" } else if whole.has_exception { "yes" } else { "maybe" }
+    result.ends_with("exceptions-follow: {warning}\n\n{all[request.part - 1]}")
   }
 
   // Each part's header describes the whole answer.
@@ -85,7 +91,7 @@ fn render_part(request: Request, whole: Answer) -> Text {
     digest: {digest}
     part: {request.part}/{bodies.size}
     clause-continues: {yes_or_no(not body.ends_with("\n"))}
-    exceptions-follow: {yes_or_no(end < whole.exceptions_end)}
+    exceptions-follow: {exceptions_follow(whole, end)}
 
     {body}
     """

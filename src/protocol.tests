@@ -30,7 +30,7 @@ fn warnings(code: Code) -> List<Text> {
 }
 
 test "if a section has an exception, each part before the end of its wording says so" {
-  expect warnings(code_of([("1", "{filler}\n{filler}")], [])) == ["no", "no"]
+  expect warnings(code_of([("1", "{filler}\n{filler}")], [])) == ["maybe", "no"]
   expect warnings(code_of([("1", "{filler}\n{filler}\n{filler}\nException: Sheds.")], []))
     == ["yes", "yes", "no"]
   expect warnings(code_of([("1", "{filler}\n{filler}Except sheds.\n{filler}")], []))
@@ -55,6 +55,12 @@ test "no exceptions follow if only the history does" {
     == "Edition: Model Code, in force from 2018-01-01\n"
 }
 
+test "a clause's line break is part of the wording" {
+  (opening, expected) = each(("", "maybe"), ("Except", "yes"))
+  expect warnings(code_of([("1", opening.pad_end(799, 'x'))], [])) == ["no", "no"]
+  expect warnings(code_of([("1", opening.pad_end(800, 'x'))], [])) == [expected, "no"]
+}
+
 test "a part that ends inside an exception, or inside a list of them, says that exceptions follow" {
   expect warnings(code_of([("1", "Except in sheds, {filler}{filler}")], [])) == ["yes", "no"]
   expect warnings(code_of([("1", "Exceptions:\n1. {filler}\n2. {filler}")], [])) == ["yes", "no"]
@@ -74,7 +80,8 @@ test "the warning goes by the amended wording, and not by the history" {
   expect warnings(code_of([("1", "{filler}\n{filler}Always.")], [added])) == ["yes", "no"]
 
   removed = amend("2019-01-01", "1", replacing("Unless buried.", "Always."))
-  expect warnings(code_of([("1", "{filler}\n{filler}Unless buried.")], [removed])) == ["no", "no"]
+  expect warnings(code_of([("1", "{filler}\n{filler}Unless buried.")], [removed]))
+    == ["maybe", "no"]
 }
 
 test "a request that's too short is told to pad, in no more than three times its size" {

@@ -66,6 +66,18 @@ test "an amendment that can't be applied changes nothing, is reported, and doesn
   expect code.problems("2", "2020-01-01") == [:no_such_section]
 }
 
+test "the same change under a section's old and new numbers isn't a repeat" {
+  code = code_of(
+    [("1", "a")],
+    [
+      amend("2019-01-01", "1", renumbering("2")),
+      amend("2019-01-01", "1", replacing("a", "a b")),
+      amend("2019-01-01", "2", replacing("a", "a b")),
+    ],
+  )
+  expect code.wording("2", "2019-01-01") == "a b b"
+}
+
 test "an amendment can't be older than the edition" {
   expect code_of(
     [("1", "a")],

@@ -84,6 +84,52 @@ test "an amendment whose target is missing is reported to the handheld and to th
   })
 }
 
+const steel_edition = """
+  \{"title": "Code", "effective": "2018-01-01",
+   "sections": [\{"number": "605.3", "clauses": ["Use steel pipe."]}]}
+  """
+
+const copper_insertion = """
+  \{"ordinance": "19-1", "effective": "2019-01-01", "section": "605.3",
+   "change": \{"action": "insert_after", "target": "steel", "wording": " or copper"}}
+  """
+
+test "an amendment that's entered twice is applied once, and the repeat is reported" {
+  with_server(steel_edition, "[{copper_insertion}, {copper_insertion}]", () => {
+    instruction = `in 605.3, insert " or copper" after "steel"`
+    warning =
+      "2019-01-01 Ordinance 19-1: NOT APPLIED, as it repeats an earlier amendment: {instruction}"
+    reply = send("CITE 605.3 2020-01-01")
+    expect field(reply, "unapplied") == "1"
+    expect body(reply) == """
+      Use steel or copper pipe.
+
+      Edition: Code, in force from 2018-01-01
+      2019-01-01 Ordinance 19-1: {instruction}
+      {warning}
+
+      """
+    expect scenarios.Checkpoint {}.was_logged(warning)
+
+    earlier = send("CITE 605.3 2018-12-31")
+    expect field(earlier, "unapplied") == "0" and body(earlier).starts_with("Use steel pipe.\n\n")
+  })
+}
+
+test "amendments that differ in any field both apply" {
+  (from, to, wording) = each(
+    ("19-1", "19-2", "Use steel or copper or copper pipe."),
+    ("2019-01-01", "2019-01-02", "Use steel or copper or copper pipe."),
+    ("or copper", "or Copper", "Use steel or Copper or copper pipe."),
+    ("steel", "pipe", "Use steel or copper pipe or copper."),
+    ("insert_after", "insert_before", "Use  or coppersteel or copper pipe."),
+  )
+  with_server(steel_edition, "[{copper_insertion}, {copper_insertion.replace(from, to)}]", () => {
+    reply = send("CITE 605.3 2020-01-01")
+    expect field(reply, "unapplied") == "0" and body(reply).starts_with("{wording}\n\n")
+  })
+}
+
 test "there's no wording for an unknown number, or for a date before the edition" {
   with_server(() => {
     expect send("CITE 305.5 2018-01-01").contains("status: no-such-section\n")

@@ -27,6 +27,7 @@ pub Amendment is Json
 
 // Why an amendment couldn't be applied.
 pub table Problem  | reason: Str {
+  repeated         | "it repeats an earlier amendment"
   no_such_section  | "there was no such section"
   section_deleted  | "the section had been deleted"
   number_taken     | "that number was in use"

@@ -2,7 +2,7 @@
 //
 // Every amendment is applied once, when the server starts. That only ever adds to two lists, and
 // dates what it adds, so a lookup for an earlier date passes over it.
-part meaning, proofs/code, proofs/order
+part meaning, proofs/code, proofs/order, proofs/repeats
 
 import time { Date }
 import ./amendment { Amendment, Change, Clauses, Edit, NewClauses, NewNumber, Problem, Target }

@@ -15,8 +15,10 @@ spec fn Code.is_in_use(self, number: Number, date: Date) -> Bool {
   @find(number, date) is some(version) and version.number == number and version.clauses is not none
 }
 
-// The only reasons not to apply an amendment.
+// The only reasons not to apply an amendment, in the order that they're given.
 spec fn Code.obstacle_to(self, amendment: Amendment) -> Problem? {
+  if @history.any(entry => entry.amendment == amendment) { return :repeated }
+
   Amendment { section, effective, change, .. } = amendment
   if change is :add_section(_) {
     return if @is_in_use(section, effective) { :number_taken } else { none }

@@ -62,13 +62,19 @@ fn Page.write_over(edit self, target: Word, words: [Word]) fails Problem {
 
 fn Binder.carry_out(edit self, step: Step) fails Problem {
   note = @outcomes.size
+  is_repeat = @outcomes.any(earlier => earlier.step == step)
   if step.action is :add(word) and not @is_in_use(step.label) {
+    if is_repeat { fail :repeated }
     @cards[step.label].pages.push(@pages.size)
     return @pages.push(Page { label: step.label, clauses: [[word]], notes: [note] })
   }
 
-  at = @cards[step.label].pages.last() else fail :no_such_section
+  at = @cards[step.label].pages.last() else {
+    fail if is_repeat { Problem.repeated } else { Problem.no_such_section }
+  }
+
   @pages[at].notes.push(note)
+  if is_repeat { fail :repeated }
   var page = @pages[at]
   if page.is_repealed { fail :section_deleted }
   match step.action {
@@ -194,7 +200,23 @@ fn Binder.expect_replies(self, label: Label, replies: [Text]) {
   }
 }
 
-test "the header, the wording and the history are the clerk's" (steps: List<Step>) {
+// Each paste chooses a step, and a later place at which to enter it again.
+fn with_repeats(steps: [Step], pastes: [(u8, u8)]) -> List<Step> {
+  if steps.is_empty() { return [] }
+  var file = copy steps
+  for (source, distance) in pastes {
+    from = Int(source) % file.size
+    file.insert(from + 1 + Int(distance) % (file.size - from), file[from])
+  }
+
+  file
+}
+
+test "the header, the wording and the history are the clerk's" (
+  drawn: List<Step>,
+  pastes: List<(u8, u8)>,
+) {
+  steps = with_repeats(drawn, each([], pastes))
   code = code_for(steps)
   for year in 2018..=2021 {
     binder = replay(steps, year)
@@ -216,6 +238,20 @@ test "an answer is just what it would be if the later amendments had never been 
     for label in Label.all {
       number = Number(label.name)
       expect answer.assemble(code, number, eve) == answer.assemble(earlier, number, eve)
+    }
+  }
+}
+
+test "entering amendments again changes no section's wording or number" (
+  steps: List<Step>,
+  pastes: List<(u8, u8)>,
+) {
+  once = code_for(steps)
+  again = code_for(with_repeats(steps, pastes))
+  for year in 2018..=2021 {
+    day = date("{year}-07-01")
+    for label in Label.all {
+      expect again.look_up(label.name, day).version == once.look_up(label.name, day).version
     }
   }
 }

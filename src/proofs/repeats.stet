@@ -1,0 +1,120 @@
+// Shows that entering an amendment again changes no section.
+part of code
+
+// Each amendment, where it first appears.
+spec fn without_repeats(amendments: [Amendment]) -> [Amendment] {
+  claim every amendment: Amendment { result.has(amendment) == amendments.has(amendment) }
+
+  last = amendments.last() else return []
+  others = amendments[..amendments.size - 1]
+  if others.has(last) { without_repeats(others) } else { without_repeats(others) + [last] }
+}
+
+proof fn repeat_is_dropped(before: [Amendment], again: Amendment, after: [Amendment]) {
+  require before.has(again)
+  claim without_repeats(before + [again] + after) == without_repeats(before + after)
+
+  if not after.is_empty() { repeat_is_dropped(before, again, after[..after.size - 1]) }
+}
+
+proof fn repeats_commute_with_dates(amendments: [Amendment], date: Date) {
+  claim without_repeats(in_force(amendments, date)) == in_force(without_repeats(amendments), date)
+  claim without_repeats(pending(amendments, date)) == pending(without_repeats(amendments), date)
+
+  if not amendments.is_empty() {
+    repeats_commute_with_dates(amendments[..amendments.size - 1], date)
+  }
+}
+
+proof fn repeats_split(first: [Amendment], second: [Amendment]) {
+  require every amendment in second { not first.has(amendment) }
+  claim without_repeats(first + second) == without_repeats(first) + without_repeats(second)
+
+  if not second.is_empty() { repeats_split(first, second[..second.size - 1]) }
+}
+
+proof fn by_date_keeps_members(amendments: [Amendment], amendment: Amendment) {
+  claim by_date(amendments).has(amendment) == amendments.has(amendment)
+
+  if not amendments.is_empty() {
+    by_date_keeps_members(amendments[..amendments.size - 1], amendment)
+  }
+}
+
+// A repeat has the date of the amendment that it repeats, so sorting leaves it after that one.
+proof fn repeats_commute_with_order(amendments: [Amendment]) {
+  claim without_repeats(by_date(amendments)) == by_date(without_repeats(amendments))
+
+  if amendments.last() is some(last) {
+    others = amendments[..amendments.size - 1]
+    earlier = in_force(by_date(others), last.effective)
+    later = pending(by_date(others), last.effective)
+    repeats_commute_with_order(others)
+    by_date_keeps_members(others, last)
+    prove earlier.has(last) == others.has(last)
+    if others.has(last) {
+      by_date_is_stable(others)
+      splits_at(by_date(others), last.effective)
+      repeat_is_dropped(earlier, last, later)
+    } else {
+      repeats_split(earlier + [last], later)
+      repeats_commute_with_dates(by_date(others), last.effective)
+    }
+  }
+}
+
+proof fn replay_records_amendments(edition: Edition, ordered: [Amendment]) {
+  claim if replayed(edition, ordered) is some(code) {
+    code.history.map(entry => entry.amendment) == ordered
+  }
+
+  if not ordered.is_empty() {
+    replay_records_amendments(edition, ordered[..ordered.size - 1])
+  }
+}
+
+proof fn replay_passes_over_repeats(edition: Edition, a: [Amendment], b: [Amendment]) {
+  require without_repeats(a) == without_repeats(b)
+  decreases a.size + b.size
+  claim if replayed(edition, a) is some(one) and replayed(edition, b) is some(other) {
+    identical(one.versions, other.versions)
+  }
+
+  if a.last() is some(a_last) and b.last() is some(b_last) {
+    a_others = a[..a.size - 1]
+    b_others = b[..b.size - 1]
+    replay_records_amendments(edition, a_others)
+    replay_records_amendments(edition, b_others)
+    if a_others.has(a_last) {
+      replay_passes_over_repeats(edition, a_others, b)
+    } else if b_others.has(b_last) {
+      replay_passes_over_repeats(edition, a, b_others)
+    } else {
+      replay_passes_over_repeats(edition, a_others, b_others)
+    }
+  }
+}
+
+// Entering an amendment again, later in the file, never changes any section's wording or number, on
+// any date.
+pub proof fn repeat_changes_no_section(
+  edition: Edition,
+  once: [Amendment],
+  twice: [Amendment],
+  at: Size,
+  number: Number,
+  date: Date,
+) {
+  require at < twice.size and twice[..at].has(twice[at]) and once == twice.without(at)
+  claim if Code(edition, once) returns one and Code(edition, twice) returns other {
+    one.look_up(number, date).version == other.look_up(number, date).version
+  }
+
+  prove twice == twice[..at] + [twice[at]] + twice[at + 1..]
+  prove once == twice[..at] + twice[at + 1..]
+
+  repeat_is_dropped(twice[..at], twice[at], twice[at + 1..])
+  repeats_commute_with_order(once)
+  repeats_commute_with_order(twice)
+  replay_passes_over_repeats(edition, by_date(once), by_date(twice))
+}

@@ -5,7 +5,6 @@
 - **Do subsections move or go with their parent?** They don't. 604.4 and 604.4.1 are separate sections, so an ordinance that renumbers or repeals both is entered as two amendments. If the second is left out, 604.4.1 stays in force with no warning.
 - **Does an ordinance stand or fall as a whole?** It doesn't. If one of its amendments can't be applied, that one is reported and the others still apply.
 - **Do an ordinance's renumberings happen all at once?** They don't. To move 1 to 2 and 2 to 3, list the second first. In the other order, moving 1 is reported as NOT APPLIED.
-- **Should an amendment that's in the file twice apply once?** It's tried twice, so an insertion is made twice, and the history shows both.
 - **Is "210.8" a match in "210.8(A)"?** It is, so replacing it amends that cross-reference, and it's ambiguous in a section that has both. It isn't a match in "210.8.1".
 - **Is "1 500 mm" one number if its space is a plain one?** It isn't, because "NFPA 70 210.8" looks the same. So an amendment to "500 mm" changes it. That also goes for 6" in 5' 6", and for a fraction after two spaces.
 
@@ -16,10 +15,12 @@
 4. The parts of a long answer join into exactly the full text, and no clause that fits in a part is cut.
 5. A partial reply always says when exceptions follow. A part never says that none follow while any of the section's wording is still to come.
 6. Nobody can use the server to flood someone else: a reply is never more than three times the size of its request.
+7. Entering an amendment again, later in the file, never changes any section's wording or number, on any date.
 
 ## Other rules
 - An amendment may name a section by an old number. It's applied to the section that an inspector would get for that number on that day, and the history gives both numbers.
-- A renumbering that fails is reported under both of its numbers, and with any section that was in its way.
+- A renumbering that fails is reported under both of its numbers, and with any section that was in its way. A repeat isn't tried, so no section is in its way.
+- A repeat is reported with the section that its number finds when its turn comes, which may not be the one that the first changed. The same change under a section's old and new numbers isn't a repeat.
 - A deleted section's number is free to use again. A section that's added under it is a new one.
 - A clause that an amendment leaves blank is dropped. A section that loses all its clauses that way is still in force, with no wording.
 - Section numbers and targets are compared exactly, including their case.

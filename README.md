@@ -80,20 +80,23 @@ Amendments apply in order of their effective dates, and on one day in the file's
 
 A target has to appear exactly once in its section, within one clause, and as whole words, so "6 inches" isn't found in "16 inches". No spaces are added or removed for you: insert `" or copper"`, with its space. An amendment that can't be applied changes nothing. It's logged at the start, and marked NOT APPLIED in the history.
 
+An amendment is a repeat if one earlier in the file has the same ordinance, effective date, section and change, whether or not that one was applied. A repeat is never applied. It's reported like any other that fails, and its reason, "it repeats an earlier amendment", comes before every other.
+
 ## What's proved
 The proofs start from the files and the request as they were read, and cover the calls that return, so they don't rule out a panic or running out of memory. The numbers are those of the rules in NOTES.md.
 
 1. **Earlier dates.** Adding, changing or removing amendments that take effect after a permit's date, anywhere in the file, doesn't change one byte of a reply for that date, so long as the server accepts the file.
 2. **The wording.** What's found for a date is the edition with just the amendments in force applied, by date and then in the file's order.
-   - An amendment is applied unless its section doesn't exist or is deleted, the number that it gives is in use, or its target doesn't match exactly once. Each kind does what the table above says, and changes no other wording and no other section.
+   - An amendment is applied unless it's a repeat, its section doesn't exist or is deleted, the number that it gives is in use, or its target doesn't match exactly once. Each kind does what the table above says, and changes no other wording and no other section.
    - A section that's in force is found by its own number, and by an old one until that's given to another section.
    - The answer begins with exactly that wording. The header has the section's number, and says whether it's in force or deleted.
    - A match is the target's exact text, and never begins or ends between two ASCII letters or digits. Text always matches if it has a space or the clause's end on each side, even with one of `.,;:` after it, unless that space follows a digit and has no ASCII letter next. The other edges of words, such as hyphens, signs, decimals, fractions and accents, are only tested.
    - Files that could be read are refused just when the edition repeats a number, or an amendment is older than the edition.
-3. **Failed amendments.** One that can't be applied changes no section. From its date on, every answer for its section or for a number that it mentions, old or new, gives its date and ordinance as NOT APPLIED with the right one of the five reasons, and counts it in `unapplied`. That it also shows under the other numbers of a section that was in its way is only tested.
+3. **Failed amendments.** One that can't be applied changes no section. From its date on, every answer for its section or for a number that it mentions, old or new, gives its date and ordinance as NOT APPLIED with the right one of the six reasons, and counts it in `unapplied`. That it also shows under the other numbers of a section that was in its way is only tested.
 4. **Parts.** They join into exactly the answer, each is sent whole, and each says how many there are. A part ends inside a clause only if the clause, with its line break, wouldn't fit in one.
 5. **Exceptions.** A part says `exceptions-follow: no` just when none of the section's wording is still to come. Any other part says `yes` if the section has a clause with "except", "exempt" or "unless", and `maybe` if it hasn't.
 6. **Floods.** Handling a request sends at most one reply, to its sender, and nothing else sends any. No reply is over 1,200 bytes, or over three times the size of its request.
+7. **Repeats.** Entering an amendment again, anywhere later in the file, doesn't change which section a number finds on any date, or that section's wording or number.
 
 These are only tested too:
 - reading the files and the requests, receiving on the socket, and that a reply does go out

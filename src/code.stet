@@ -153,6 +153,7 @@ pub fn Code.new(edition: Edition, amendments: [Amendment]) -> Code fails Invalid
   }
 
   var code = Code.unamended(edition)
+  var seen = Set<Amendment>()
   ordered = in_order(amendments)
   for at, amendment in ordered {
     invariant every version in code.versions {
@@ -160,17 +161,20 @@ pub fn Code.new(edition: Edition, amendments: [Amendment]) -> Code fails Invalid
     }
 
     invariant code.history.map(entry => entry.amendment) == ordered[..at]
+    invariant every earlier: Amendment { seen.has(earlier) == ordered[..at].has(earlier) }
     invariant replayed(edition, ordered[..at]) is some(expected) and identical(code, expected)
 
     if amendment.effective < edition.effective { fail :older_than_edition(amendment.ordinance) }
-    code.apply(amendment)
+    code.apply(amendment, is_repeat: not seen.add(amendment))
   }
 
   code
 }
 
-fn Code.apply(edit self, amendment: Amendment) {
+// The caller says whether it's a repeat, since searching the history for each one would be slow.
+fn Code.apply(edit self, amendment: Amendment, is_repeat: Bool) {
   proved require every version in @versions { version.since <= amendment.effective }
+  proved require is_repeat == @history.any(entry => entry.amendment == amendment)
 
   // An amendment never affects a date before it took effect.
   claim every number: Number {
@@ -234,6 +238,8 @@ fn Code.apply(edit self, amendment: Amendment) {
     number: subject?.number else amendment.section,
     problem: none,
   }
+
+  if is_repeat { return @history.push(Entry { ..entry, problem: :repeated }) }
 
   version = @amended(subject, amendment) catch problem {
     rival = if problem is :number_taken and amendment.change is :renumber(NewNumber { to }) {

@@ -5,7 +5,7 @@ part of code
 fn Code.applied(self, amendment: Amendment) -> Code? {
   if @versions.any(version => version.since > amendment.effective) { return none }
   var code = copy self
-  code.apply(amendment)
+  code.apply(amendment, is_repeat: @history.any(entry => entry.amendment == amendment))
   code
 }
 

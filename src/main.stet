@@ -29,6 +29,15 @@ claim never uses Udp except [net.listen_udp, Udp.receive, Udp.reply, Udp.close]
 claim never uses Udp.reply except [handle_datagram]
 
 fn load_code(options: Options) -> Code {
+  // The log is how the clerk hears of a failed amendment.
+  claim if succeeds {
+    every entry in result.history {
+      if entry.problem is not none {
+        Log.line(system.unquoted_line(answer.history_line(entry))) called
+      }
+    }
+  }
+
   code = Code(
     settings.json_file<Edition>(options.edition.path()),
     settings.json_file<List<Amendment>>(options.amendments.path()),

@@ -84,6 +84,39 @@ test "an amendment whose target is missing is reported to the handheld and to th
   })
 }
 
+test "every amendment that fails is logged at the start, whatever the reason" {
+  edition = """
+    \{"title": "Code", "effective": "2018-01-01", "sections": [
+      \{"number": "1", "clauses": ["A pipe and a pipe."]},
+      \{"number": "2", "clauses": ["B."]},
+      \{"number": "3", "clauses": ["C."]}
+    ]}
+    """
+  amendments = [
+    ("1", `"renumber", "to": "2"`),
+    ("1", `"delete", "target": "pipe"`),
+    ("1", `"delete", "target": "valve"`),
+    ("9", `"delete_section"`),
+    ("3", `"delete_section"`),
+    ("3", `"delete", "target": "C"`),
+    ("3", `"delete_section"`),
+  ].map(((section, change)) => """
+    \{"ordinance": "19-1", "effective": "2019-01-01", "section": "{section}",
+     "change": \{"action": {change}}}
+    """)
+  with_server(edition, "[{amendments.join(",")}]", () => {
+    expect scenarios.Checkpoint {}.log_lines().filter(line => line.contains("Ordinance"))
+      == [
+        "that number was in use: renumber 1 as 2",
+        `its target wording appeared more than once: in 1, delete "pipe"`,
+        `its target wording was missing: in 1, delete "valve"`,
+        "there was no such section: delete section 9",
+        `the section had been deleted: in 3, delete "C"`,
+        "it repeats an earlier amendment: delete section 3",
+      ].map(failure => "2019-01-01 Ordinance 19-1: NOT APPLIED, as {failure}")
+  })
+}
+
 const steel_edition = """
   \{"title": "Code", "effective": "2018-01-01",
    "sections": [\{"number": "605.3", "clauses": ["Use steel pipe."]}]}

@@ -33,6 +33,7 @@ test "part of a word or a number isn't a match" {
     ("2.5 feet", ".5 feet"),
     ("a .5 inch gap", "5 inch"),
     ("Section 604.4", "Section 604"),
+    ("See Table E.1.", "Table E"),
     ("1,500 watts", "500 watts"),
     ("3/4 inch", "4 inch"),
     ("1-1/2 inch", "1/2 inch"),
@@ -56,6 +57,7 @@ test "part of a word or a number isn't a match" {
     ("un\u{ad}grounded", "grounded"),
     ("the owner’s", "the owner"),
     ("façade", "fa"),
+    ("A cafe\u{301} sink.", "cafe"),
   )
   expect replace_target([Line(clause)], Line(target), "x") fails :target_missing
 }
@@ -65,6 +67,31 @@ test "a soft hyphen doesn't divide a word, wherever it is" {
   cut = each(1..word.size)
   clause = Line("Use {word[..cut]}\u{ad}{word[cut..]} pipe.")
   expect replace_target([clause], Line(each(word[..cut], word[cut..])), "x") fails :target_missing
+}
+
+test "a point before a digit joins any label, and one that ends a sentence doesn't" {
+  label = each("E", "e", "É", "E\u{301}", "A1", "604")
+  clause = Line("See Table {label}.{each(0..=9)}.")
+  expect replace_target([clause], Line("Table {label}"), "X") fails :target_missing
+  expect replace_target([Line("See Table {label}. 2 rows apply.")], Line("Table {label}"), "X")
+    == ["See X. 2 rows apply."]
+}
+
+test "a combining accent is part of its word, wherever it is" {
+  accent = Char.of(u32(each(0x300..=0x36f))) else panic("an accent is a character")
+  clause = Line("A re{accent}sume{accent} form.")
+  expect replace_target([clause], Line("re{accent}sume{accent}"), "X") == ["A X form."]
+  for piece in ["re", "re{accent}", "sume{accent}", "re{accent}sume"] {
+    expect replace_target([clause], Line(piece), "X") fails :target_missing
+  }
+}
+
+test "an em dash parts the words or numbers on each side of it" {
+  left = each("Depth", "Table 5")
+  right = each("12 inches", ".5 inch", "½ inch", "see below")
+  clause = Line("{left}—{right}.")
+  expect replace_target([clause], Line(right), "X") == [Line("{left}—X.")]
+  expect replace_target([clause], Line(left), "X") == [Line("X—{right}.")]
 }
 
 test "part of a number doesn't make a real match ambiguous" {

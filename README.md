@@ -93,7 +93,7 @@ The proofs start from the files and the request as they were read, and cover the
    - A match is the target's exact text, and never begins or ends between two ASCII letters or digits. Text always matches if it has a space or the clause's end on each side, even with one of `.,;:` after it, unless that space follows a digit and has no ASCII letter next. The other edges of words, such as hyphens, signs, decimals, fractions and accents, are only tested.
    - Files that could be read are refused just when the edition repeats a number, or an amendment is older than the edition.
 3. **Failed amendments.** One that can't be applied changes no section, and its line of the history is logged at the start. From its date on, every answer for its section or for a number that it mentions, old or new, gives its date and ordinance as NOT APPLIED with the right one of the six reasons, and counts it in `unapplied`. That it also shows under the other numbers of a section that was in its way is only tested.
-4. **Parts.** They join into exactly the answer, each is sent whole, and each says how many there are. A part ends inside a clause only if the clause, with its line break, wouldn't fit in one.
+4. **Parts.** They join into exactly the answer, each is sent whole, and each says how many there are. A part ends inside a clause only if the clause, with its line break, wouldn't fit in one. It says `clause-continues: yes` just when it stops short of a line break.
 5. **Exceptions.** A part says `exceptions-follow: no` just when none of the section's wording is still to come. Any other part says `yes` if the section has a clause with "except", "exempt" or "unless", and `maybe` if it hasn't.
 6. **Floods.** Handling a request sends at most one reply, to its sender, and nothing else sends any. No reply is over 1,200 bytes, or over three times the size of its request.
 7. **Repeats.** Entering an amendment again, anywhere later in the file, doesn't change which section a number finds on any date, or that section's wording or number.
@@ -102,7 +102,7 @@ These are only tested too:
 - reading the files and the requests, receiving on the socket, and that a reply does go out
 - the words of each reason and instruction, the history's lines for amendments that were applied, its order, and that it has nothing unrelated
 - `number-reused` and what the history says of a number's earlier sections
-- `clause-continues`, the statuses `no-such-section` and `before-edition`, and the errors
+- the statuses `no-such-section` and `before-edition`, and the errors
 
 One test generates amendments of every kind, and compares the wording, the history and the header's first four fields with a plain model's. That an edited clause is still one line is checked at run time.
 

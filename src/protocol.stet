@@ -57,11 +57,16 @@ fn render_part(request: Request, whole: Answer) -> Text {
   spec all = parts.split(whole.text)
   spec is_valid = request.is_for_a_part_of(whole)
 
-  // Each part is sent whole, and with a warning unless the handheld then has all of the wording.
+  // Each part is sent whole. It says whether the handheld then has half a clause, and has a warning
+  // unless it has all of the wording.
   claim if is_valid {
-    is_owed = all[..request.part].join("").size < whole.wording_size
+    received = all[..request.part].join("")
+    continues = if received.ends_with("\n") { "no" } else { "yes" }
+    is_owed = received.size < whole.wording_size
     warning = if not is_owed { "no" } else if whole.has_exception { "yes" } else { "maybe" }
-    result.ends_with("exceptions-follow: {warning}\n\n{all[request.part - 1]}")
+    result.ends_with(
+      "clause-continues: {continues}\nexceptions-follow: {warning}\n\n{all[request.part - 1]}"
+    )
   }
 
   // Each part's header describes the whole answer.

@@ -10,6 +10,19 @@ test "the replies' bodies join into the text, and say when they end inside a cla
     == "{text}\nEdition: Model Code, in force from 2018-01-01\n"
 }
 
+test "a clause continues wherever it's cut, even with no space there" {
+  (clause, first_size) = each(
+    ("x".repeat(900), 800),
+    ("€".repeat(300), 798),
+    ("x.".repeat(450), 800),
+    ("pipe ".repeat(180), 800),
+  )
+  replies = fetch_parts(code_of([("1", clause)], []), "1 2020-01-01")
+  expect body(replies[0]).size == first_size
+  expect replies.map(reply => field(reply, "clause-continues")) == ["yes", "no"]
+  expect replies.map(reply => field(reply, "exceptions-follow")) == ["maybe", "no"]
+}
+
 test "a part has to exist, and to be asked for with the answer's digest" {
   code = code_of([("1", "Scope.")], [])
   first = ask(code, "1 2020-01-01")

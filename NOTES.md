@@ -1,16 +1,11 @@
 # Notes
 
 ## Open questions
-- **Should today's number find a section for a permit from before the renumbering?** It doesn't. A renumbering is an amendment, and an amendment never affects an earlier date. An old number does find the section afterwards. So if another section had today's number on the permit's date, the inspector gets that one, with no warning.
-- **Do subsections move or go with their parent?** They don't. 604.4 and 604.4.1 are separate sections, so an ordinance that renumbers or repeals both is entered as two amendments. If the second is left out, 604.4.1 stays in force with no warning.
-- **Does an ordinance stand or fall as a whole?** It doesn't. If one of its amendments can't be applied, that one is reported and the others still apply.
-- **Do an ordinance's renumberings happen all at once?** They don't. To move 1 to 2 and 2 to 3, list the second first. In the other order, moving 1 is reported as NOT APPLIED.
-- **Is "210.8" a match in "210.8(A)"?** It is, so replacing it amends that cross-reference, and it's ambiguous in a section that has both. It isn't a match in "210.8.1".
-- **Is "1 500 mm" one number if its space is a plain one?** It isn't, because "NFPA 70 210.8" looks the same. So an amendment to "500 mm" changes it. That also goes for 6" in 5' 6", and for a fraction after two spaces.
+There are none.
 
 ## Rules that must always hold
 1. An amendment never affects a date before it took effect.
-2. I get the edition's wording with every amendment in force on my permit's date applied in order, even if the section has been renumbered.
+2. I get the edition's wording with every amendment in force on my permit's date applied once and in order, even if the section has been renumbered.
 3. An amendment whose target wording is missing changes nothing, and I'm told about it.
 4. The parts of a long answer join into exactly the full text, and no clause that fits in a part is cut.
 5. A partial reply always says when exceptions follow. A part never says that none follow while any of the section's wording is still to come.
@@ -18,6 +13,9 @@
 7. Entering an amendment again, later in the file, never changes any section's wording or number, on any date.
 
 ## Other rules
+- Today's number doesn't find a section for a permit from before the renumbering. If another section had that number on the permit's date, the inspector gets that one, with no warning.
+- Amendments apply one at a time, so an ordinance can apply in part. To move 1 to 2 and 2 to 3, list the second first. In the other order, moving 1 is reported as NOT APPLIED.
+- Each of today's actions concerns one section, and not its subsections.
 - An amendment may name a section by an old number. It's applied to the section that an inspector would get for that number on that day, and the history gives both numbers.
 - A renumbering that fails is reported under both of its numbers, and with any section that was in its way. A repeat isn't tried, so no section is in its way.
 - A repeat is reported with the section that its number finds when its turn comes, which may not be the one that the first changed. The same change under a section's old and new numbers isn't a repeat.
@@ -25,6 +23,7 @@
 - A clause that an amendment leaves blank is dropped. A section that loses all its clauses that way is still in force, with no wording.
 - Section numbers and targets are compared exactly, including their case.
 - A target can't be part of a hyphenated word, a decimal, a fraction, a range (6–12), a ratio (1:12) or a number in thousands, whether that's typed (1 1/2) or typeset (1 ½). A number such as .5 begins at its point, and -40 at its sign.
+- "210.8" matches in "210.8(A)", and a plain space between whole numbers parts them.
 - A soft hyphen doesn't divide a word or hide an exception, but a target has to quote it.
 - The server refuses to start if the edition uses a number twice, or an amendment takes effect before the edition does.
 - A clause that's too long for a part is cut after a sentence or a semicolon if it can be, or else after a word, or else between characters.

@@ -82,6 +82,11 @@ A target has to appear exactly once in its section, within one clause, and as wh
 
 An amendment is a repeat if one earlier in the file has the same ordinance, effective date, section and change, whether or not that one was applied. A repeat is never applied. It's reported like any other that fails, and its reason, "it repeats an earlier amendment", comes before every other.
 
+## Limits
+- **Each action concerns one section, and not its subsections.** To renumber or repeal 604.4 and 604.4.1, enter an amendment for each. If the second is left out, 604.4.1 stays as it was, with no warning.
+- **"210.8" matches in "210.8(A)",** though not in "210.8.1". So replacing it amends that cross-reference, and it's ambiguous in a section that has both "210.8" and "210.8(A)".
+- **A plain space between whole numbers parts them,** as it must in "NFPA 70 210.8". So an amendment to "500 mm" changes "1 500 mm", and one to 6" changes 5' 6".
+
 ## What's proved
 The proofs start from the files and the request as they were read, and cover the calls that return, so they don't rule out a panic or running out of memory. The numbers are those of the rules in NOTES.md.
 

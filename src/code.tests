@@ -118,6 +118,14 @@ test "a section is in force from when it's added until it's deleted" {
   expect code.problems("1", "2021-01-01") == [none, :number_taken, none, :section_deleted]
 }
 
+test "a subsection doesn't move or go with its parent" {
+  change = each(renumbering("605"), :delete_section)
+  code = code_of([("604.4", "a"), ("604.4.1", "b")], [amend("2019-01-01", "604.4", change)])
+  expect code.wording("604.4.1", "2019-01-01") == "b"
+    and code.problems("604.4.1", "2019-01-01") == []
+  expect code.wording("605.1", "2019-01-01") is none
+}
+
 test "any number that a section has had finds it, but not one that it has yet to get" {
   code = code_of(
     [("1", "a")],

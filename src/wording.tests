@@ -16,6 +16,14 @@ test "a target may begin with a decimal point" {
   expect replace_target(["Sheet (.030 inch)"], ".030", ".040") == ["Sheet (.040 inch)"]
 }
 
+test "a number ends at a parenthesis, or at a plain space before a whole number" {
+  expect replace_target(["See 210.8(A)."], "210.8", "X") == ["See X(A)."]
+  expect replace_target(["See 210.8 and 210.8(A)."], "210.8", "X") fails :target_ambiguous
+  expect replace_target(["See 210.8.1."], "210.8", "X") fails :target_missing
+  expect replace_target(["Allow 1 500 mm."], "500 mm", "X") == ["Allow 1 X."]
+  expect replace_target([`Allow 5' 6".`], `6"`, "X") == ["Allow 5' X."]
+}
+
 test "a clause that's left blank is dropped" {
   expect replace_target(["One.", "Two. ", "Three."], "Two.", "") == ["One.", "Three."]
 }

@@ -110,11 +110,8 @@ pub proof fn repeat_changes_no_section(
     one.look_up(number, date).version == other.look_up(number, date).version
   }
 
-  prove twice == twice[..at] + [twice[at]] + twice[at + 1..]
-  prove once == twice[..at] + twice[at + 1..]
-
   repeat_is_dropped(twice[..at], twice[at], twice[at + 1..])
   repeats_commute_with_order(once)
-  repeats_commute_with_order(twice)
+  repeats_commute_with_order(twice)  // So once they're sorted, they still differ only in repeats.
   replay_passes_over_repeats(edition, by_date(once), by_date(twice))
 }

@@ -5,12 +5,13 @@ There are none.
 
 ## Rules that must always hold
 1. An amendment never affects a date before it took effect.
-2. I get the edition's wording with every amendment in force on my permit's date applied once and in order, even if the section has been renumbered.
-3. An amendment whose target wording is missing changes nothing, and I'm told about it.
+2. I get the wording of the edition that governs my permit's date, with each of its own amendments in force on that date applied once and in order, even if the section has been renumbered. Nothing superseded or lapsed is ever given as in force.
+3. An amendment whose target wording is missing changes nothing, and I'm told about it for as long as its edition governs.
 4. The parts of a long answer join into exactly the full text, and no clause that fits in a part is cut.
 5. A partial reply always says when exceptions follow. A part never says that none follow while any of the section's wording is still to come.
 6. Nobody can use the server to flood someone else: a reply is never more than three times the size of its request.
 7. Entering an amendment again, later in the file, never changes any section's wording or number, on any date.
+8. Adding a later edition never changes one byte of a reply for a date before it took effect.
 
 ## Other rules
 - Today's number doesn't find a section for a permit from before the renumbering. If another section had that number on the permit's date, the inspector gets that one, with no warning.
@@ -25,6 +26,10 @@ There are none.
 - A target can't be part of a hyphenated word, a decimal, a fraction, a range (6–12), a ratio (1:12) or a number in thousands, whether that's typed (1 1/2) or typeset (1 ½). A number such as .5 begins at its point, and -40 at its sign.
 - "210.8" matches in "210.8(A)", and a plain space between whole numbers parts them.
 - A soft hyphen doesn't divide a word or hide an exception, but a target has to quote it.
-- The server refuses to start if the edition uses a number twice, or an amendment takes effect before the edition does.
+- The server refuses to start if two editions take effect on one day, an edition uses a number twice, or an amendment takes effect before the earliest edition does.
+- It also refuses if a `formerly` isn't a number printed in the edition before, or two sections of an edition have the same one. In the earliest edition, `formerly` may be any text, and may repeat.
+- An edition never continues a section that the city added. If it prints one under the same number, the city's is deleted, and the number is reused.
+- Nor does it continue a section that the edition before it had dropped.
+- A section that the city had repealed gets no line in the history when an edition brings it back, even under another number. Its repeal is marked LAPSED, and so is the repeal of one that stays deleted.
 - A clause that's too long for a part is cut after a sentence or a semicolon if it can be, or else after a word, or else between characters.
 - A clause's line break is part of the wording. So a part that stops just short of the last one says `clause-continues: yes`, and not `exceptions-follow: no`.

@@ -1,4 +1,4 @@
-// The supplied edition of the code, before any local amendment.
+// The editions of the code as they're printed, before any local amendment.
 import json { Json }
 import time { Date }
 
@@ -14,7 +14,96 @@ pub type Number = Text
 pub type Line = Text
   where not it.is_blank() and not it.has_controls(), "must be one line, and not blank"
 
-pub data Section { number: Number, clauses: List<Line> }
+// `formerly` is its number as printed in the edition before. It's read as any text, since the
+// earliest edition's is ignored, and a later one's is refused with that edition's title.
+pub data Section { number: Number, clauses: List<Line>, formerly: Text? = none }
 
 pub data Edition { title: Line, effective: Date, sections: List<Section> }
 pub Edition is Json
+
+pub type InvalidEdition =
+  | same_day(title: Line, other: Line)
+  | repeated_number(title: Line, number: Number)
+  | unknown_former(title: Line, former: Text)
+  | repeated_former(title: Line, former: Text)
+
+InvalidEdition is Shown {
+  fn text(self) -> LogLine {
+    match self {
+      :same_day(title, other) => "editions {other} and {title} take effect on the same day"
+      :repeated_number(title, number) => "edition {title} has two sections numbered {number}"
+      :unknown_former(title, former) =>
+        "edition {title} has a section formerly {former}, which the edition before doesn't print"
+      :repeated_former(title, former) => "edition {title} has two sections formerly {former}"
+    }
+  }
+}
+
+pub spec fn repeats_number(sections: [Section]) -> Bool {
+  any later in 0..sections.size {
+    any earlier in 0..later { sections[earlier].number == sections[later].number }
+  }
+}
+
+pub spec fn repeats_former(sections: [Section]) -> Bool {
+  any later in 0..sections.size {
+    any earlier in 0..later {
+      sections[later].formerly is not none
+        and sections[earlier].formerly == sections[later].formerly
+    }
+  }
+}
+
+spec fn can_follow(edition: Edition, before: Edition) -> Bool {
+  edition.effective != before.effective
+    and not repeats_former(edition.sections)
+    and every section in edition.sections {
+      if section.formerly is some(former) {
+        any printed in before.sections { printed.number == former }
+      }
+    }
+}
+
+// Whether a city could adopt these editions, one after another.
+pub spec fn is_valid_sequence(ordered: [Edition]) -> Bool {
+  every at, edition in ordered {
+    not repeats_number(edition.sections) and (at == 0 or can_follow(edition, ordered[at - 1]))
+  }
+}
+
+fn Edition.check_numbers(self) fails InvalidEdition {
+  claim fails == repeats_number(@sections)
+
+  var numbers = Set<Text>()
+  for section in @sections {
+    if not numbers.add(section.number) { fail :repeated_number(@title, section.number) }
+  }
+}
+
+fn Edition.check_follows(self, before: Edition) fails InvalidEdition {
+  claim succeeds == can_follow(self, before)
+
+  if @effective == before.effective { fail :same_day(@title, before.title) }
+
+  var printed = Set<Text>(), named = Set<Text>()
+  for section in before.sections { printed.add(section.number) }
+  for section in @sections {
+    former = section.formerly else continue
+    if not printed.has(former) { fail :unknown_former(@title, former) }
+    if not named.add(former) { fail :repeated_former(@title, former) }
+  }
+}
+
+// Puts the editions in the order that they took effect, and checks each against the one before.
+pub fn in_sequence(editions: [Edition]) -> List<Edition> fails InvalidEdition {
+  claim succeeds == is_valid_sequence(editions.sorted_by(edition => edition.effective))
+  claim if succeeds { result == editions.sorted_by(edition => edition.effective) }
+
+  ordered = editions.sorted_by(edition => edition.effective)
+  for at, edition in ordered {
+    edition.check_numbers()
+    if at > 0 { edition.check_follows(ordered[at - 1]) }
+  }
+
+  ordered
+}

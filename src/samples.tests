@@ -19,6 +19,19 @@ pub fn edition_of(sections: [(Str, Str)]) -> Edition {
   }
 }
 
+// Each section is its number, its `formerly` or an empty text, and its clauses.
+pub fn edition_for(year: Int, sections: [(Str, Str, Str)]) -> Edition {
+  Edition {
+    title: Line("Code {year}"),
+    effective: date("{year}-01-01"),
+    sections: sections.map(((number, former, text)) => Section {
+      number: Number(number),
+      clauses: lines(text),
+      formerly: if former.is_empty() { none } else { Text(former) },
+    }),
+  }
+}
+
 pub fn lines(text: Str) -> List<Line> { text.lines().map(line => Line(line)) }
 
 pub fn code_of(sections: [(Str, Str)], amendments: [Amendment]) -> Code {

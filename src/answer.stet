@@ -42,8 +42,8 @@ fn is_about_another_section(entry: Entry, finding: Finding) -> Bool {
   entry.section is not none and entry.section != finding.version?.id
 }
 
-fn status_of(code: Code, finding: Finding, date: Date) -> Status {
-  if date < code.effective { return :before_edition }
+fn status_of(finding: Finding, date: Date) -> Status {
+  if date < finding.edition.effective { return :before_edition }
   version = finding.version else return :no_such_section
   if version.clauses is none { :deleted } else { :in_force }
 }
@@ -94,7 +94,8 @@ pub fn assemble(code: Code, number: Number, date: Date) -> Answer {
   claim result.unapplied == history.count(entry => entry.problem is not none)
 
   // A section is given under its number on that date, and a deleted one is never called in force.
-  claim if date >= code.effective and code.look_up(number, date).version is some(version) {
+  claim if date >= code.look_up(number, date).edition.effective
+      and code.look_up(number, date).version is some(version) {
     result.section == version.number
       and result.status.label == if version.clauses is none { "deleted" } else { "in-force" }
   }
@@ -102,9 +103,9 @@ pub fn assemble(code: Code, number: Number, date: Date) -> Answer {
   finding = code.look_up(number, date)
   clauses = finding.clauses()
   wording = wording_text(clauses)
-  edition = "Edition: {code.title}, in force from {code.effective}"
+  edition = "Edition: {finding.edition.title}, in force from {finding.edition.effective}"
   Answer {
-    status: status_of(code, finding, date),
+    status: status_of(finding, date),
     section: finding.version?.number else number,
     is_reused: finding.history.any(
       entry => entry.problem is none and is_about_another_section(entry, finding)

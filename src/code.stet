@@ -1,15 +1,19 @@
 // The building code, and what it said on a given date.
 //
-// Every amendment is applied once, when the server starts. That only ever adds to two lists, and
-// dates what it adds, so a lookup for an earlier date passes over it.
-part meaning, proofs/code, proofs/order, proofs/repeats
+// Every edition is adopted and every amendment is applied once, when the server starts. That only
+// ever adds to the lists that a lookup reads, and dates what it adds, so a lookup for an earlier
+// date passes over it.
+part adoption, meaning, proofs/code, proofs/order, proofs/repeats
 
 import time { Date }
 import ./amendment { Amendment, Change, Clauses, Edit, NewClauses, NewNumber, Problem, Target }
-import ./edition { Edition, Line, Number, Section }
+import ./edition {
+  Edition, Line, Number, Section, in_sequence, is_valid_sequence, repeats_former, repeats_number,
+}
 import ./wording { Place, insert_clauses, is_missing, is_only_at, is_spliced, replace_target }
 
-// A section keeps its id when it's renumbered. It's the position of the section's first version.
+// A section keeps its id when it's renumbered, and from one edition to the next. It's the position
+// of the section's first version.
 pub type SectionId = distinct Size
 
 // A section as it stood from one date until its next version. A deleted one has no clauses.
@@ -24,7 +28,14 @@ pub data Entry {
   in_the_way: SectionId? = none,  // the section that kept a renumbering from being applied
 }
 
-pub data Finding { version: Version?, history: List<Entry> }
+// An edition, without its sections.
+pub data Adoption { title: Line, effective: Date }
+
+pub data Finding {
+  edition: Adoption,  // the one that governs the date, or else the earliest
+  version: Version?,
+  history: List<Entry>,
+}
 
 // There are none if the section didn't exist, or had been deleted.
 pub fn Finding.clauses(self) -> [Line] {
@@ -34,8 +45,9 @@ pub fn Finding.clauses(self) -> [Line] {
 }
 
 pub type Code {
-  pub readonly title: Line,
-  pub readonly effective: Date,
+  earliest: Adoption,
+  adoptions: List<Adoption> = [],
+  printed: Map<Text, SectionId> = Map(),  // the latest edition's sections, by their printed numbers
   versions: List<Version> = [],
   pub readonly history: List<Entry> = [],
 }
@@ -53,75 +65,13 @@ spec fn is_current(versions: [Version], at: Int) -> Bool {
     and every later in at + 1..versions.size { versions[later].id != versions[at].id }
 }
 
-pub type InvalidCode = repeated_number(Number) | older_than_edition(ordinance: Line)
+pub type InvalidCode = older_than_edition(ordinance: Line)
 
 InvalidCode is Shown {
   fn text(self) -> LogLine {
     match self {
-      :repeated_number(number) => "the edition has two sections numbered {number}"
       :older_than_edition(ordinance) => "ordinance {ordinance} takes effect before the edition does"
     }
-  }
-}
-
-spec fn repeats_number(sections: [Section]) -> Bool {
-  any later in 0..sections.size {
-    any earlier in 0..later { sections[earlier].number == sections[later].number }
-  }
-}
-
-fn Code.unamended(edition: Edition) -> Code fails InvalidCode {
-  claim fails == repeats_number(edition.sections)
-  claim if succeeds {
-    result.title == edition.title
-      and result.effective == edition.effective
-      and result.history.is_empty()
-      and is_edition(result.versions, edition.sections, edition.effective)
-  }
-
-  // From the edition's date on, each of its numbers finds that section's wording.
-  claim every section in edition.sections {
-    every date: Date {
-      if succeeds and date >= edition.effective {
-        result.find(section.number, date) is some(found)
-          and found.number == section.number
-          and found.clauses?.value == section.clauses
-      }
-    }
-  }
-
-  var versions = List<Version>(), numbers = Set<Text>()
-  for at, section in edition.sections {
-    invariant is_edition(versions, edition.sections[..at], edition.effective)
-    invariant every version in versions { numbers.has(version.number) }
-    invariant every number: Text {
-      if numbers.has(number) {
-        any earlier in 0..at { edition.sections[earlier].number == number }
-      }
-    }
-
-    invariant every later in 0..versions.size {
-      every earlier in 0..later { versions[earlier].number != versions[later].number }
-    }
-
-    if not numbers.add(section.number) { fail :repeated_number(section.number) }
-    versions.push(Version {
-      id: SectionId(at),
-      since: edition.effective,
-      number: section.number,
-      clauses: Frozen.of(section.clauses),
-    })
-  }
-
-  Code { title: edition.title, effective: edition.effective, versions }
-}
-
-spec fn is_edition(versions: [Version], sections: [Section], since: Date) -> Bool {
-  versions.size == sections.size and every at, version in versions {
-    version.since == since
-      and version.id == SectionId(at)
-      and version.number == sections[at].number
-      and version.clauses?.value == sections[at].clauses
   }
 }
 
@@ -135,37 +85,44 @@ fn in_order(amendments: [Amendment]) -> List<Amendment> {
   amendments.sorted_by(amendment => amendment.effective)
 }
 
-pub fn Code.new(edition: Edition, amendments: [Amendment]) -> Code fails InvalidCode {
-  claim fails
-    == (repeats_number(edition.sections)
-      or amendments.any(amendment => amendment.effective < edition.effective))
-  claim if succeeds {
-    result.title == edition.title and result.effective == edition.effective
-  }
+pub fn Code.new(editions: [Edition], amendments: [Amendment]) -> Code {
+  require not editions.is_empty()
 
-  // Each amendment is recorded once, and the code is just the edition with each applied in turn.
+  spec adopted_in_turn = editions.sorted_by(edition => edition.effective)
+  claim fails
+    == (not is_valid_sequence(adopted_in_turn)
+      or amendments.any(amendment => amendment.effective < adopted_in_turn[0].effective))
+
+  // Each amendment is recorded once, and the code is just the editions and the amendments, each
+  // taken in its turn.
   claim if succeeds {
     result.history.map(entry => entry.amendment) == in_order(amendments)
   }
 
   claim if succeeds {
-    replayed(edition, in_order(amendments)) is some(expected) and identical(result, expected)
+    replayed(Adoption.of(adopted_in_turn[0]), adopted_in_turn, in_order(amendments))
+        is some(expected)
+      and identical(result, expected)
   }
 
-  var code = Code.unamended(edition)
-  var seen = Set<Amendment>()
+  sequence = in_sequence(editions)
   ordered = in_order(amendments)
-  for at, amendment in ordered {
-    invariant every version in code.versions {
-      version.since == edition.effective or (at > 0 and version.since <= ordered[at - 1].effective)
+  earliest = Adoption.of(sequence[0])
+  if ordered.first() is some(oldest) and oldest.effective < earliest.effective {
+    fail InvalidCode.older_than_edition(oldest.ordinance)
+  }
+
+  var code = Code { earliest }, seen = Set<Amendment>(), adopted = 0, applied = 0
+  while adopted < sequence.size or applied < ordered.size {
+    // An amendment that's dated on an edition's first day applies to the new wording.
+    if sequence.get(adopted) is some(edition)
+        and (applied == ordered.size or edition.effective <= ordered[applied].effective) {
+      code.adopt(edition)
+      adopted += 1
+    } else {
+      code.apply(ordered[applied], is_repeat: not seen.add(ordered[applied]))
+      applied += 1
     }
-
-    invariant code.history.map(entry => entry.amendment) == ordered[..at]
-    invariant every earlier: Amendment { seen.has(earlier) == ordered[..at].has(earlier) }
-    invariant replayed(edition, ordered[..at]) is some(expected) and identical(code, expected)
-
-    if amendment.effective < edition.effective { fail :older_than_edition(amendment.ordinance) }
-    code.apply(amendment, is_repeat: not seen.add(amendment))
   }
 
   code
@@ -365,9 +322,10 @@ pub fn Code.look_up(self, number: Str, date: Date) -> Finding {
     }
   }
 
+  edition = @adoptions.last_where(adoption => adoption.effective <= date) else @earliest
   version = @find(number, date)
   history = @history.filter(
     entry => entry.amendment.effective <= date and entry.concerns(number, version?.id)
   )
-  Finding { version, history }
+  Finding { edition, version, history }
 }

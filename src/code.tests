@@ -1,5 +1,5 @@
 import ./amendment { Change }
-import ./samples { adding, amend, code_of, date, lines, renumbering, replacing }
+import ./samples { adding, amend, code_of, date, edition_for, lines, renumbering, replacing }
 
 fn Code.wording(self, number: Str, day: Str) -> Text? {
   (try @look_up(number, date(day)).version?.clauses).value.join("\n")
@@ -165,4 +165,70 @@ test "two sections can swap numbers by way of a third, but can't share one" {
   expect code.problems("1", "2019-01-01") == [:number_taken]
   expect code.wording("1", "2019-01-01") == "a" and code.wording("2", "2019-01-01") == "b"
   expect code.wording("1", "2020-01-01") == "b" and code.wording("2", "2020-01-01") == "a"
+}
+
+test "the latest edition to have taken effect governs, with its own amendments alone" {
+  code = Code(
+    [edition_for(2024, [("1", "", "new a")]), edition_for(2018, [("1", "", "a")])],
+    [
+      amend("2024-01-01", "1", replacing("new", "local")),
+      amend("2023-12-31", "1", replacing("a", "b")),
+    ],
+  )
+  (day, title, wording): (Str, Str, Text?) = each(
+    ("2017-12-31", "Code 2018", none),
+    ("2023-12-30", "Code 2018", "a"),
+    ("2023-12-31", "Code 2018", "b"),
+    ("2024-01-01", "Code 2024", "local a"),
+    ("9999-12-31", "Code 2024", "local a"),
+  )
+  expect code.look_up("1", date(day)).edition.title == title and code.wording("1", day) == wording
+}
+
+test "an amendment can be older than any edition but the earliest" {
+  editions = [edition_for(2024, []), edition_for(2018, [])]
+  expect Code(editions, [amend("2017-12-31", "1", adding("a"))]) fails :older_than_edition("7")
+  expect Code(editions, [amend("2018-01-01", "1", adding("a"))]).wording("1", "2018-01-01") == "a"
+}
+
+test "a former number is the printed one, whatever the city did with it" {
+  code = Code(
+    [
+      edition_for(2018, [("1", "", "a"), ("2", "", "b")]),
+      edition_for(2024, [("3", "1", "new a"), ("4", "2", "new b")]),
+    ],
+    [
+      amend("2019-01-01", "1", renumbering("x")),
+      amend("2019-01-01", "2", renumbering("1")),
+      amend("2019-01-01", "1", :delete_section),
+    ],
+  )
+  expect code.wording(each("x", "3"), "2024-01-01") == "new a"
+  expect code.wording(each("1", "2", "4"), "2024-01-01") == "new b"
+}
+
+test "a section is new if another's former number names the one that had its own" {
+  code = Code(
+    [edition_for(2018, [("1", "", "a")]), edition_for(2024, [("1", "", "b"), ("2", "1", "new a")])],
+    [amend("2019-01-01", "1", renumbering("x"))],
+  )
+  expect code.wording("1", "2024-01-01") == "b"
+  expect code.wording(each("x", "2"), "2024-01-01") == "new a"
+}
+
+test "an edition doesn't continue a section that the city added, or that was dropped earlier" {
+  code = Code(
+    [
+      edition_for(2018, [("1", "", "a")]),
+      edition_for(2021, []),
+      edition_for(2024, [("1", "", "c"), ("2", "", "d")]),
+    ],
+    [
+      amend("2019-01-01", "1", renumbering("x")),
+      amend("2022-01-01", "y", adding("b")),
+      amend("2022-01-01", "y", renumbering("2")),
+    ],
+  )
+  expect code.wording("1", "2024-01-01") == "c" and code.wording("2", "2024-01-01") == "d"
+  expect code.wording(each("x", "y"), "2024-01-01") is none
 }

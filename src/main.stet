@@ -1,4 +1,4 @@
-// wording --listen HOST:PORT --edition FILE --amendments FILE
+// wording --listen HOST:PORT --edition FILE [--edition FILE ...] --amendments FILE
 //
 // A UDP server that tells an inspector the building code text that governs a permit. It reads its
 // files once, and keeps nothing between requests, so a handheld that hears nothing just asks again.
@@ -16,9 +16,11 @@ import ./code { Code }
 import ./edition { Edition }
 import ./protocol
 
+type Files = List<cli.File> where it.size > 0
+
 data Options is cli.Cli {
   listen: net.Address,   // where handhelds send their requests
-  edition: cli.File,     // the edition of the code, as JSON
+  edition: Files,        // an edition of the code, as JSON
   amendments: cli.File,  // the city's amendments, as JSON
 }
 
@@ -39,7 +41,7 @@ fn load_code(options: Options) -> Code {
   }
 
   code = Code(
-    settings.json_file<Edition>(options.edition.path()),
+    options.edition.map(file => settings.json_file<Edition>(file.path())),
     settings.json_file<List<Amendment>>(options.amendments.path()),
   )
   for entry in code.history {

@@ -20,12 +20,27 @@ const sample_amendments = """
     "change": \{"action": "delete", "target": "12 inches"}}]
   """
 
-fn with_server(edition: Str = sample_edition, amendments: Str = sample_amendments, scenario: fn()) {
-  files = [("edition.json", edition.bytes), ("amendments.json", amendments.bytes)]
-  scenarios.run(main, settings: arguments.words().list(), files: files, () => {
+const edition_names: [Str] = ["edition.json", "another.json"]
+
+fn arguments_for(editions: [Str]) -> Text {
+  arguments + edition_names[1..editions.size].map(name => " --edition {name}").join("")
+}
+
+fn files_of(editions: [Str], amendments: Str) -> List<(Str, [u8])> {
+  List.filled_by(editions.size, at => (edition_names[at], editions[at].bytes))
+    + [("amendments.json", amendments.bytes)]
+}
+
+fn with_editions(editions: [Str], amendments: Str, scenario: fn()) {
+  line = arguments_for(editions)
+  scenarios.run(main, settings: line.words().list(), files: files_of(editions, amendments), () => {
     udp_connect_to("handheld", 8090)
     scenario()
   })
+}
+
+fn with_server(edition: Str = sample_edition, amendments: Str = sample_amendments, scenario: fn()) {
+  with_editions([edition], amendments, scenario)
 }
 
 // Pads a request and sends it. Returns the reply, or an empty text if there's none.
@@ -40,16 +55,19 @@ fn restart_with(amendments: Str) {
 }
 
 // Expects the server to refuse these files, and returns what it says.
-fn refusal(edition: Str, amendments: Str = sample_amendments) -> Text {
-  files = [("edition.json", edition.bytes), ("amendments.json", amendments.bytes)]
+fn refusal_of(editions: [Str], amendments: Str) -> Text {
   var message = ""
-  scenarios.run(main, autostart: false, files: files, () => {
-    ended = run_command(arguments)
+  scenarios.run(main, autostart: false, files: files_of(editions, amendments), () => {
+    ended = run_command(arguments_for(editions))
     expect ended.exit_code == 2
     message = ended.stderr
   })
 
   message
+}
+
+fn refusal(edition: Str, amendments: Str = sample_amendments) -> Text {
+  refusal_of([edition], amendments)
 }
 
 test "a handheld gets the wording and the history for its permit's date" {
@@ -214,6 +232,78 @@ test "an amendment that's misspelled stops the server from starting" {
     .contains("change must be")
   expect refusal(sample_edition, sample_amendments.replace(`"target"`, `"where"`))
     .contains(":2: the name at column 35 isn't allowed")
+}
+
+const code_2018 = """
+  \{"title": "Code 2018", "effective": "2018-01-01", "sections": [
+    \{"number": "305.4", "clauses": ["Bury pipe 12 inches."]},
+    \{"number": "305.5", "clauses": ["Seal openings."]},
+    \{"number": "305.8", "clauses": ["Wipe lead joints."]}
+  ]}
+  """
+
+const code_2024 = """
+  \{"title": "Code 2024", "effective": "2024-01-01", "sections": [
+    \{"number": "305.4", "clauses": ["Prevent corrosion."]},
+    \{"number": "305.5", "formerly": "305.4", "clauses": ["Bury water pipe 12 inches."]},
+    \{"number": "305.6", "formerly": "305.5", "clauses": ["Seal all openings."]}
+  ]}
+  """
+
+const deeper_pipe = """
+  \{"ordinance": "19-14", "effective": "2019-07-01", "section": "305.4",
+   "change": \{"action": "replace", "target": "12 inches", "wording": "18 inches"}}
+  """
+
+test "a permit from before an edition gets the same reply as if that hadn't been adopted" {
+  requests = ["CITE 305.4 2017-12-31", "CITE 305.4 2023-12-31", "CITE 305.6 2023-12-31"]
+  var replies = List<Text>()
+  with_server(code_2018, "[{deeper_pipe}]", () => {
+    replies = requests.map(request => send(request))
+  })
+
+  expect replies.map(reply => field(reply, "status"))
+    == ["before-edition", "in-force", "no-such-section"]
+  expect body(replies[0]) == "\nEdition: Code 2018, in force from 2018-01-01\n"
+  expect body(replies[1]).starts_with("Bury pipe 18 inches.\n\n")
+
+  (first, second) = each((code_2018, code_2024), (code_2024, code_2018))
+  with_editions([first, second], "[{deeper_pipe}]", () => {
+    expect requests.map(request => send(request)) == replies
+    expect body(send("CITE 305.4 2024-01-01"))
+      .starts_with("Prevent corrosion.\n\nEdition: Code 2024")
+  })
+}
+
+test "an edition that can't follow the one before stops the server from starting" {
+  (from, to, fault) = each(
+    ("2024-01-01", "2018-01-01", "take effect on the same day"),
+    (`"formerly": "305.5"`, `"formerly": "305.4"`, "two sections formerly 305.4"),
+    (`"number": "305.6"`, `"number": "305.4"`, "two sections numbered 305.4"),
+    (`"formerly": "305.4"`, `"formerly": "305.7"`, "formerly 305.7, which the edition before"),
+  )
+  renumbering = """
+    \{"ordinance": "20-2", "effective": "2020-03-01", "section": "305.4",
+     "change": \{"action": "renumber", "to": "305.7"}}
+    """
+  message = refusal_of([code_2018, code_2024.replace(from, to)], "[{each("", renumbering)}]")
+  expect message.contains("Code 2024") and message.contains(fault)
+}
+
+test "an edition with former numbers can be the only one" {
+  with_server(code_2024, "[]", () => {
+    reply = send("CITE 305.5 2024-01-01")
+    expect field(reply, "number-reused") == "no"
+    expect body(reply)
+      == "Bury water pipe 12 inches.\n\nEdition: Code 2024, in force from 2024-01-01\n"
+  })
+}
+
+test "the server needs an edition" {
+  scenarios.run(main, autostart: false, () => {
+    ended = run_command(arguments.replace("--edition edition.json ", ""))
+    expect ended.exit_code == 2 and ended.stderr.contains("--edition is needed")
+  })
 }
 
 const long_clause = "{"Pipe shall be sleeved. ".repeat(20)}See below."

@@ -35,7 +35,7 @@ pub fn edition_for(year: Int, sections: [(Str, Str, Str)]) -> Edition {
 pub fn lines(text: Str) -> List<Line> { text.lines().map(line => Line(line)) }
 
 pub fn code_of(sections: [(Str, Str)], amendments: [Amendment]) -> Code {
-  Code(edition_of(sections), amendments)
+  Code([edition_of(sections)], amendments)
 }
 
 pub fn amend(effective: Str, section: Str, change: Change) -> Amendment {

@@ -9,72 +9,114 @@ fn Code.applied(self, amendment: Amendment) -> Code? {
   code
 }
 
-// To a proof, this is also none if the call doesn't return.
-fn starting_code(edition: Edition) -> Code? {
-  Code.unamended(edition) catch _ { return none }
+// Nor can it call `adopt`. To a proof, both are also none if the call doesn't return.
+fn Code.adopted(self, edition: Edition) -> Code? {
+  if @versions.any(version => version.since > edition.effective) { return none }
+  var code = copy self
+  code.adopt(edition)
+  code
 }
 
-spec fn replayed(edition: Edition, amendments: [Amendment]) -> Code? {
-  last = amendments.last() else return starting_code(edition)
-  before = replayed(edition, amendments[..amendments.size - 1]) else return none
+// Whether the last thing to happen was an edition, and not an amendment. Both lists are in order.
+spec fn ends_with_edition(editions: [Edition], amendments: [Amendment]) -> Bool {
+  edition = editions.last() else return false
+  amendment = amendments.last() else return true
+  amendment.effective < edition.effective
+}
+
+spec fn replayed(earliest: Adoption, editions: [Edition], amendments: [Amendment]) -> Code? {
+  decreases editions.size + amendments.size
+
+  if ends_with_edition(editions, amendments) {
+    before = replayed(earliest, editions[..editions.size - 1], amendments) else return none
+    return before.adopted(editions[editions.size - 1])
+  }
+
+  last = amendments.last() else return Code { earliest }
+  before = replayed(earliest, editions, amendments[..amendments.size - 1]) else return none
   before.applied(last)
 }
 
+// The editions that had taken effect by a date.
+pub spec fn adopted_by(editions: [Edition], date: Date) -> [Edition] {
+  editions.filter(edition => edition.effective <= date)
+}
+
+spec fn in_turn(editions: [Edition]) -> [Edition] {
+  editions.sorted_by(edition => edition.effective)
+}
+
+// The code after these amendments, and the editions that had taken effect by `date`.
+spec fn replayed_to(date: Date, editions: [Edition], ordered: [Amendment]) -> Code? {
+  earliest = in_turn(editions).first() else return none
+  replayed(Adoption.of(earliest), adopted_by(in_turn(editions), date), ordered)
+}
+
 // A replay can stop at the date that's asked about.
-proof fn replay_can_stop(edition: Edition, ordered: [Amendment], number: Number, date: Date) {
+proof fn replay_can_stop(
+  earliest: Adoption,
+  editions: [Edition],
+  ordered: [Amendment],
+  number: Number,
+  date: Date,
+) {
+  require editions.sorted((a, b) => a.effective < b.effective)
   require ordered.sorted((a, b) => a.effective < b.effective)
-  claim if replayed(edition, ordered) is some(whole) {
-    replayed(edition, in_force(ordered, date)) is some(stopped)
+  decreases editions.size + ordered.size
+  claim if replayed(earliest, editions, ordered) is some(whole) {
+    replayed(earliest, adopted_by(editions, date), in_force(ordered, date)) is some(stopped)
       and identical(whole.look_up(number, date), stopped.look_up(number, date))
   }
 
-  if ordered.last() is some(last) {
-    if last.effective <= date {
-      filter_all(ordered, amendment => amendment.effective <= date)
-    } else {
-      replay_can_stop(edition, ordered[..ordered.size - 1], number, date)
-    }
+  if ends_with_edition(editions, ordered) and editions[editions.size - 1].effective > date {
+    replay_can_stop(earliest, editions[..editions.size - 1], ordered, number, date)
+  } else if ordered.last() is some(last) and last.effective > date {
+    replay_can_stop(earliest, editions, ordered[..ordered.size - 1], number, date)
+  } else {
+    filter_all(editions, edition => edition.effective <= date)
+    filter_all(ordered, amendment => amendment.effective <= date)
   }
 }
 
-// What's found for a date is what's found after applying just the amendments in force, in order.
+// What's found for a date is what's found after taking just the editions and the amendments that
+// had taken effect, in order.
 pub proof fn only_those_in_force_count(
-  edition: Edition,
+  editions: [Edition],
   amendments: [Amendment],
   number: Number,
   date: Date,
 ) {
-  claim if Code(edition, amendments) returns code {
-    replayed(edition, by_date(in_force(amendments, date))) is some(expected)
+  require not editions.is_empty()
+  claim if Code(editions, amendments) returns code {
+    replayed_to(date, editions, by_date(in_force(amendments, date))) is some(expected)
       and identical(code.look_up(number, date), expected.look_up(number, date))
   }
 
   order_is_kept(amendments, date)
-  replay_can_stop(edition, in_order(amendments), number, date)
+  sequence = in_turn(editions)
+  replay_can_stop(Adoption.of(sequence[0]), sequence, in_order(amendments), number, date)
 }
 
 // Two files that agree on the amendments up to a date give the same findings for it.
 pub proof fn later_amendments_change_no_finding(
-  edition: Edition,
+  editions: [Edition],
   a: [Amendment],
   b: [Amendment],
   number: Number,
   date: Date,
 ) {
-  require in_force(a, date) == in_force(b, date)
-  claim if Code(edition, a) returns one and Code(edition, b) returns other {
-    one.title == other.title
-      and one.effective == other.effective
-      and identical(one.look_up(number, date), other.look_up(number, date))
+  require not editions.is_empty(), in_force(a, date) == in_force(b, date)
+  claim if Code(editions, a) returns one and Code(editions, b) returns other {
+    identical(one.look_up(number, date), other.look_up(number, date))
   }
 
-  only_those_in_force_count(edition, a, number, date)
-  only_those_in_force_count(edition, b, number, date)
+  only_those_in_force_count(editions, a, number, date)
+  only_those_in_force_count(editions, b, number, date)
 }
 
 // Whether the amendment's turn comes at `at`, and `problem` then stands in its way.
 pub spec fn is_obstructed(
-  edition: Edition,
+  editions: [Edition],
   amendments: [Amendment],
   at: Size,
   amendment: Amendment,
@@ -82,27 +124,39 @@ pub spec fn is_obstructed(
 ) -> Bool {
   ordered = by_date(amendments)
   ordered.get(at) == amendment
-    and replayed(edition, ordered[..at]) is some(before)
+    and replayed_to(amendment.effective, editions, ordered[..at]) is some(before)
     and before.obstacle_to(amendment) == problem
 }
 
-proof fn replay_records_obstacles(edition: Edition, ordered: [Amendment], at: Size) {
-  claim if replayed(edition, ordered) is some(code) { code.history.size == ordered.size }
+proof fn replay_records_obstacles(
+  earliest: Adoption,
+  editions: [Edition],
+  ordered: [Amendment],
+  at: Size,
+) {
+  require editions.sorted((a, b) => a.effective < b.effective)
+  require ordered.sorted((a, b) => a.effective < b.effective)
+  decreases editions.size + ordered.size
+  claim if replayed(earliest, editions, ordered) is some(code) { code.history.size == ordered.size }
   claim if at < ordered.size
-      and replayed(edition, ordered) is some(code)
-      and replayed(edition, ordered[..at]) is some(before) {
+      and replayed(earliest, editions, ordered) is some(code)
+      and replayed(earliest, adopted_by(editions, ordered[at].effective), ordered[..at])
+        is some(before) {
     code.history.get(at) is some(entry)
       and entry.amendment == ordered[at]
       and entry.problem == before.obstacle_to(ordered[at])
   }
 
-  if not ordered.is_empty() {
-    replay_records_obstacles(edition, ordered[..ordered.size - 1], at)
+  if ends_with_edition(editions, ordered) {
+    replay_records_obstacles(earliest, editions[..editions.size - 1], ordered, at)
+  } else if ordered.last() is some(last) {
+    filter_all(editions, edition => edition.effective <= last.effective)
+    replay_records_obstacles(earliest, editions, ordered[..ordered.size - 1], at)
   }
 }
 
 pub proof fn obstacle_is_found(
-  edition: Edition,
+  editions: [Edition],
   amendments: [Amendment],
   at: Size,
   amendment: Amendment,
@@ -110,13 +164,15 @@ pub proof fn obstacle_is_found(
   number: Number,
   date: Date,
 ) {
-  require is_obstructed(edition, amendments, at, amendment, problem), amendment.effective <= date
+  require not editions.is_empty()
+  require is_obstructed(editions, amendments, at, amendment, problem), amendment.effective <= date
   require mentions(amendment, number)
-  claim if Code(edition, amendments) returns code {
+  claim if Code(editions, amendments) returns code {
     any entry in code.look_up(number, date).history {
       entry.amendment == amendment and entry.problem == problem
     }
   }
 
-  replay_records_obstacles(edition, by_date(amendments), at)
+  sequence = in_turn(editions)
+  replay_records_obstacles(Adoption.of(sequence[0]), sequence, by_date(amendments), at)
 }

@@ -4,26 +4,27 @@ part of protocol
 // An amendment never affects a date before it took effect. Adding, changing or removing later ones,
 // anywhere in the file, doesn't change one byte of a reply.
 pub proof fn later_amendments_change_no_reply(
-  edition: Edition,
+  editions: [Edition],
   a: [Amendment],
   b: [Amendment],
   datagram: [u8],
   asked: Request,
 ) {
+  require not editions.is_empty()
   require datagram.strip_prefix("CITE ") is some(rest) and parse_request(rest) == asked
   require in_force(a, asked.date) == in_force(b, asked.date)
-  claim if Code(edition, a) returns one and Code(edition, b) returns other {
+  claim if Code(editions, a) returns one and Code(editions, b) returns other {
     reply_to(one, datagram) == reply_to(other, datagram)
   }
 
-  later_amendments_change_no_finding(edition, a, b, asked.number, asked.date)
+  later_amendments_change_no_finding(editions, a, b, asked.number, asked.date)
 }
 
 // An amendment in the file that can't be applied, as when its target wording is missing, is
 // reported in every answer for a number that it mentions from its date on, whatever is passed after
 // it.
 pub proof fn failed_amendment_is_reported(
-  edition: Edition,
+  editions: [Edition],
   amendments: [Amendment],
   at: Size,
   amendment: Amendment,
@@ -31,12 +32,13 @@ pub proof fn failed_amendment_is_reported(
   number: Number,
   date: Date,
 ) {
-  require is_obstructed(edition, amendments, at, amendment, problem), amendment.effective <= date
+  require not editions.is_empty()
+  require is_obstructed(editions, amendments, at, amendment, problem), amendment.effective <= date
   require mentions(amendment, number)
-  claim if Code(edition, amendments) returns code
+  claim if Code(editions, amendments) returns code
       and answer.assemble(code, number, date) returns whole {
     whole.unapplied > 0 and whole.text.bytes.contains(answer.report(amendment, problem))
   }
 
-  obstacle_is_found(edition, amendments, at, amendment, problem, number, date)
+  obstacle_is_found(editions, amendments, at, amendment, problem, number, date)
 }

@@ -63,34 +63,47 @@ proof fn repeats_commute_with_order(amendments: [Amendment]) {
   }
 }
 
-proof fn replay_records_amendments(edition: Edition, ordered: [Amendment]) {
-  claim if replayed(edition, ordered) is some(code) {
+proof fn replay_records_amendments(earliest: Adoption, editions: [Edition], ordered: [Amendment]) {
+  decreases editions.size + ordered.size
+  claim if replayed(earliest, editions, ordered) is some(code) {
     code.history.map(entry => entry.amendment) == ordered
   }
 
-  if not ordered.is_empty() {
-    replay_records_amendments(edition, ordered[..ordered.size - 1])
+  if ends_with_edition(editions, ordered) {
+    replay_records_amendments(earliest, editions[..editions.size - 1], ordered)
+  } else if not ordered.is_empty() {
+    replay_records_amendments(earliest, editions, ordered[..ordered.size - 1])
   }
 }
 
-proof fn replay_passes_over_repeats(edition: Edition, a: [Amendment], b: [Amendment]) {
+proof fn replay_passes_over_repeats(
+  earliest: Adoption,
+  editions: [Edition],
+  a: [Amendment],
+  b: [Amendment],
+) {
   require without_repeats(a) == without_repeats(b)
-  decreases a.size + b.size
-  claim if replayed(edition, a) is some(one) and replayed(edition, b) is some(other) {
-    identical(one.versions, other.versions)
+  require a.sorted((x, y) => x.effective < y.effective),
+    b.sorted((x, y) => x.effective < y.effective)
+  decreases editions.size + a.size + b.size
+  claim if replayed(earliest, editions, a) is some(one)
+      and replayed(earliest, editions, b) is some(other) {
+    identical(one.versions, other.versions) and identical(one.printed, other.printed)
   }
 
-  if a.last() is some(a_last) and b.last() is some(b_last) {
+  if ends_with_edition(editions, a) {
+    replay_passes_over_repeats(earliest, editions[..editions.size - 1], a, b)
+  } else if a.last() is some(a_last) and b.last() is some(b_last) {
     a_others = a[..a.size - 1]
     b_others = b[..b.size - 1]
-    replay_records_amendments(edition, a_others)
-    replay_records_amendments(edition, b_others)
+    replay_records_amendments(earliest, editions, a_others)
+    replay_records_amendments(earliest, editions, b_others)
     if a_others.has(a_last) {
-      replay_passes_over_repeats(edition, a_others, b)
+      replay_passes_over_repeats(earliest, editions, a_others, b)
     } else if b_others.has(b_last) {
-      replay_passes_over_repeats(edition, a, b_others)
+      replay_passes_over_repeats(earliest, editions, a, b_others)
     } else {
-      replay_passes_over_repeats(edition, a_others, b_others)
+      replay_passes_over_repeats(earliest, editions, a_others, b_others)
     }
   }
 }
@@ -98,20 +111,24 @@ proof fn replay_passes_over_repeats(edition: Edition, a: [Amendment], b: [Amendm
 // Entering an amendment again, later in the file, never changes any section's wording or number, on
 // any date.
 pub proof fn repeat_changes_no_section(
-  edition: Edition,
+  editions: [Edition],
   once: [Amendment],
   twice: [Amendment],
   at: Size,
   number: Number,
   date: Date,
 ) {
+  require not editions.is_empty()
   require at < twice.size and twice[..at].has(twice[at]) and once == twice.without(at)
-  claim if Code(edition, once) returns one and Code(edition, twice) returns other {
+  claim if Code(editions, once) returns one and Code(editions, twice) returns other {
     one.look_up(number, date).version == other.look_up(number, date).version
   }
 
   repeat_is_dropped(twice[..at], twice[at], twice[at + 1..])
   repeats_commute_with_order(once)
   repeats_commute_with_order(twice)  // So once they're sorted, they still differ only in repeats.
-  replay_passes_over_repeats(edition, by_date(once), by_date(twice))
+  by_date_is_stable(once)
+  by_date_is_stable(twice)
+  sequence = in_turn(editions)
+  replay_passes_over_repeats(Adoption.of(sequence[0]), sequence, by_date(once), by_date(twice))
 }

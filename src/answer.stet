@@ -27,12 +27,13 @@ pub spec fn report(amendment: Amendment, problem: Problem) -> [u8] {
   "{amendment.effective} Ordinance {amendment.ordinance}: NOT APPLIED, as {problem.reason}: ".bytes
 }
 
-pub fn history_line(entry: Entry) -> Text {
+pub fn history_line(entry: Entry, has_lapsed: Bool = false) -> Text {
   claim if entry.problem is some(problem) { report(entry.amendment, problem).is_prefix_of(result) }
 
   amendment = entry.amendment
   var line = "{amendment.effective} Ordinance {amendment.ordinance}: "
   if entry.problem is some(problem) { line.add("NOT APPLIED, as {problem.reason}: ") }
+  if has_lapsed { line.add("LAPSED: ") }
   line.add(amendment.instruction())
   if entry.number != amendment.section { line.add(" (by then it was {entry.number})") }
   line
@@ -40,6 +41,15 @@ pub fn history_line(entry: Entry) -> Text {
 
 fn is_about_another_section(entry: Entry, finding: Finding) -> Bool {
   entry.section is not none and entry.section != finding.version?.id
+}
+
+fn note_on(entry: Entry, finding: Finding) -> Str {
+  if is_about_another_section(entry, finding) { " (a different section)" } else { "" }
+}
+
+fn is_reused(finding: Finding) -> Bool {
+  finding.history.any(entry => entry.problem is none and is_about_another_section(entry, finding))
+    or finding.lapsed.any(entry => is_about_another_section(entry, finding))
 }
 
 fn status_of(finding: Finding, date: Date) -> Status {
@@ -64,15 +74,18 @@ spec fn reports_failures(text: [u8], history: [Entry]) -> Bool {
   }
 }
 
+// What happened before the governing edition's own amendments.
+fn earlier_history_text(finding: Finding) -> Text {
+  finding.lapsed
+    .map(entry => "{history_line(entry, has_lapsed: true)}{note_on(entry, finding)}\n")
+    .join("")
+}
+
 fn history_text(finding: Finding) -> Text {
   claim reports_failures(result, finding.history)
 
-  var text = ""
-  for entry in finding.history {
-    note = if is_about_another_section(entry, finding) { " (a different section)" } else { "" }
-    text.add("{history_line(entry)}{note}\n")
-  }
-
+  var text = earlier_history_text(finding)
+  for entry in finding.history { text.add("{history_line(entry)}{note_on(entry, finding)}\n") }
   text
 }
 
@@ -107,9 +120,7 @@ pub fn assemble(code: Code, number: Number, date: Date) -> Answer {
   Answer {
     status: status_of(finding, date),
     section: finding.version?.number else number,
-    is_reused: finding.history.any(
-      entry => entry.problem is none and is_about_another_section(entry, finding)
-    ),
+    is_reused: is_reused(finding),
     unapplied: finding.history.count(entry => entry.problem is not none),
     text: "{wording}\n{edition}\n{history_text(finding)}",
     wording_size: wording.size,

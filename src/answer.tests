@@ -1,4 +1,4 @@
-import ./samples { adding, amend, code_of, date, renumbering, replacing }
+import ./samples { adding, amend, code_of, date, edition_for, renumbering, replacing }
 
 const edition_line = "Edition: Model Code, in force from 2018-01-01"
 
@@ -94,4 +94,40 @@ test "a renumbering that fails is reported under the number that it would have g
   answer = assemble(code, number, date("2019-01-01"))
   expect answer.unapplied == 1 and not answer.is_reused
   expect answer.text.contains("NOT APPLIED, as {failure}")
+}
+
+test "an earlier edition's amendment is marked as lapsed, or left out if it failed" {
+  code = Code(
+    [edition_for(2018, [("1", "", "Use steel.")]), edition_for(2024, [("1", "", "Use pipe.")])],
+    [
+      amend("2019-01-01", "1", replacing("lead", "iron")),
+      amend("2023-12-31", "1", replacing("steel", "copper")),
+      amend("2024-01-01", "1", replacing("copper", "brass")),
+    ],
+  )
+  eve = assemble(code, "1", date("2023-12-31"))
+  expect eve.unapplied == 1 and not eve.text.contains("LAPSED")
+
+  answer = assemble(code, "1", date("2024-01-01"))
+  expect answer.unapplied == 1
+  expect answer.text == """
+    Use pipe.
+
+    Edition: Code 2024, in force from 2024-01-01
+    2023-12-31 Ordinance 7: LAPSED: in 1, replace "steel" with "copper"
+    2024-01-01 Ordinance 7: NOT APPLIED, as its target wording was missing: in 1, replace "copper" with "brass"
+
+    """
+}
+
+test "a number is still reused after the amendment that freed it has lapsed" {
+  code = Code(
+    [edition_for(2018, [("1", "", "A.")]), edition_for(2024, [("1", "", "B."), ("2", "1", "C.")])],
+    [amend("2019-01-01", "1", renumbering("2"))],
+  )
+  answer = assemble(code, "1", date("2024-01-01"))
+  expect answer.is_reused
+  expect answer.text.ends_with(
+    "\n2019-01-01 Ordinance 7: LAPSED: renumber 1 as 2 (a different section)\n"
+  )
 }

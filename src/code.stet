@@ -34,7 +34,8 @@ pub data Adoption { title: Line, effective: Date }
 pub data Finding {
   edition: Adoption,  // the one that governs the date, or else the earliest
   version: Version?,
-  history: List<Entry>,
+  history: List<Entry>,  // that edition's amendments
+  lapsed: List<Entry>,   // the earlier editions' amendments that were applied
 }
 
 // There are none if the section didn't exist, or had been deleted.
@@ -301,12 +302,20 @@ pub fn Code.look_up(self, number: Str, date: Date) -> Finding {
   // Nothing in the answer is later than the date.
   claim if result.version is some(version) { version.since <= date }
   claim every entry in result.history { entry.amendment.effective <= date }
+  claim every entry in result.lapsed { entry.amendment.effective <= date }
 
-  // Whoever asks for a number hears of every failed amendment that mentions it, or is to its
-  // section.
+  // An earlier edition's amendment is only ever given as lapsed, and then only if it was applied.
+  spec first_day = result.edition.effective
+  claim every entry in result.history { entry.amendment.effective >= first_day }
+  claim every entry in result.lapsed {
+    entry.amendment.effective < first_day and entry.problem is none
+  }
+
+  // Whoever asks for a number hears of each of that edition's failed amendments that mentions it,
+  // or is to its section.
   claim every entry in @history {
     if entry.problem is not none
-        and entry.amendment.effective <= date
+        and first_day <= entry.amendment.effective <= date
         and (mentions(entry.amendment, number)
           or (result.version is some(version) and entry.section == version.id)) {
       result.history.has(entry)
@@ -318,14 +327,25 @@ pub fn Code.look_up(self, number: Str, date: Date) -> Finding {
     if entry.amendment.effective <= date
         and result.version is some(version)
         and entry.section == version.id {
-      result.history.has(entry)
+      if entry.amendment.effective >= first_day {
+        result.history.has(entry)
+      } else {
+        entry.problem is not none or result.lapsed.has(entry)
+      }
     }
   }
 
   edition = @adoptions.last_where(adoption => adoption.effective <= date) else @earliest
   version = @find(number, date)
-  history = @history.filter(
+  entries = @history.filter(
     entry => entry.amendment.effective <= date and entry.concerns(number, version?.id)
   )
-  Finding { edition, version, history }
+  Finding {
+    edition,
+    version,
+    history: entries.filter(entry => entry.amendment.effective >= edition.effective),
+    lapsed: entries.filter(
+      entry => entry.amendment.effective < edition.effective and entry.problem is none
+    ),
+  }
 }

@@ -167,6 +167,10 @@ pub proof fn obstacle_is_found(
   require not editions.is_empty()
   require is_obstructed(editions, amendments, at, amendment, problem), amendment.effective <= date
   require mentions(amendment, number)
+  require every edition in editions {
+    edition.effective <= amendment.effective or date < edition.effective
+  }
+
   claim if Code(editions, amendments) returns code {
     any entry in code.look_up(number, date).history {
       entry.amendment == amendment and entry.problem == problem

@@ -21,8 +21,8 @@ pub proof fn later_amendments_change_no_reply(
 }
 
 // An amendment in the file that can't be applied, as when its target wording is missing, is
-// reported in every answer for a number that it mentions from its date on, whatever is passed after
-// it.
+// reported in every answer for a number that it mentions from its date until the next edition,
+// whatever is passed after it.
 pub proof fn failed_amendment_is_reported(
   editions: [Edition],
   amendments: [Amendment],
@@ -35,6 +35,10 @@ pub proof fn failed_amendment_is_reported(
   require not editions.is_empty()
   require is_obstructed(editions, amendments, at, amendment, problem), amendment.effective <= date
   require mentions(amendment, number)
+  require every edition in editions {
+    edition.effective <= amendment.effective or date < edition.effective
+  }
+
   claim if Code(editions, amendments) returns code
       and answer.assemble(code, number, date) returns whole {
     whole.unapplied > 0 and whole.text.bytes.contains(answer.report(amendment, problem))

@@ -16,6 +16,7 @@ fn Code.adopt(edit self, edition: Edition) {
   incoming = sections_of(edition, @printed, position: @versions.size + repealed.size)
 
   @adoptions.push(Adoption.of(edition))
+  @moves.append(moves_made(Adoption.of(edition), outgoing, incoming))
   @printed = Map.of(incoming, version => (version.number, version.id))
   @versions.append(repealed)
   @versions.append(incoming)
@@ -49,4 +50,11 @@ fn sections_of(edition: Edition, printed: Map<Text, SectionId>, position: Size) 
   }
 
   versions
+}
+
+fn moves_made(edition: Adoption, outgoing: [Version], incoming: [Version]) -> List<Move> {
+  new_numbers = Map.of(incoming, version => (version.id, version.number))
+  outgoing
+    .map(was => Move { edition, section: was.id, from: was.number, to: new_numbers.get(was.id) })
+    .filter(move => move.to != move.from)
 }

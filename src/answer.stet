@@ -1,7 +1,7 @@
 // Writes out the whole answer for a section: its wording, a blank line, and its history.
 import time { Date }
 import ./amendment { Amendment, Problem }
-import ./code { Code, Entry, Finding }
+import ./code { Code, Entry, Finding, Move, SectionId }
 import ./edition { Line, Number }
 import ./exceptions
 
@@ -39,17 +39,27 @@ pub fn history_line(entry: Entry, has_lapsed: Bool = false) -> Text {
   line
 }
 
-fn is_about_another_section(entry: Entry, finding: Finding) -> Bool {
-  entry.section is not none and entry.section != finding.version?.id
+fn move_line(move: Move) -> Text {
+  instruction = match move.to {
+    some(to) => "renumber {move.from} as {to}"
+    none => "delete section {move.from}"
+  }
+
+  "{move.edition.effective} Edition {move.edition.title}: {instruction}"
 }
 
-fn note_on(entry: Entry, finding: Finding) -> Str {
-  if is_about_another_section(entry, finding) { " (a different section)" } else { "" }
+fn is_another(section: SectionId?, finding: Finding) -> Bool {
+  section is not none and section != finding.version?.id
+}
+
+fn line_end(section: SectionId?, finding: Finding) -> Str {
+  if is_another(section, finding) { " (a different section)\n" } else { "\n" }
 }
 
 fn is_reused(finding: Finding) -> Bool {
-  finding.history.any(entry => entry.problem is none and is_about_another_section(entry, finding))
-    or finding.lapsed.any(entry => is_about_another_section(entry, finding))
+  finding.history.any(entry => entry.problem is none and is_another(entry.section, finding))
+    or finding.lapsed.any(entry => is_another(entry.section, finding))
+    or finding.moves.any(move => is_another(move.section, finding))
 }
 
 fn status_of(finding: Finding, date: Date) -> Status {
@@ -76,16 +86,27 @@ spec fn reports_failures(text: [u8], history: [Entry]) -> Bool {
 
 // What happened before the governing edition's own amendments.
 fn earlier_history_text(finding: Finding) -> Text {
-  finding.lapsed
-    .map(entry => "{history_line(entry, has_lapsed: true)}{note_on(entry, finding)}\n")
-    .join("")
+  // The sorts are stable, so on one day an edition's lines come first, and a different section's
+  // comes before this one's.
+  var lines = finding.moves
+    .sorted_by(move => not is_another(move.section, finding))
+    .map(move => (move.edition.effective, move_line(move) + line_end(move.section, finding)))
+  for entry in finding.lapsed {
+    line = history_line(entry, has_lapsed: true) + line_end(entry.section, finding)
+    lines.push((entry.amendment.effective, line))
+  }
+
+  lines.sorted_by(((date, _)) => date).map(((_, line)) => line).join("")
 }
 
 fn history_text(finding: Finding) -> Text {
   claim reports_failures(result, finding.history)
 
   var text = earlier_history_text(finding)
-  for entry in finding.history { text.add("{history_line(entry)}{note_on(entry, finding)}\n") }
+  for entry in finding.history {
+    text.add("{history_line(entry)}{line_end(entry.section, finding)}")
+  }
+
   text
 }
 

@@ -1,3 +1,4 @@
+import ./edition { Edition }
 import ./samples { adding, amend, code_of, date, edition_for, renumbering, replacing }
 
 const edition_line = "Edition: Model Code, in force from 2018-01-01"
@@ -130,4 +131,70 @@ test "a number is still reused after the amendment that freed it has lapsed" {
   expect answer.text.ends_with(
     "\n2019-01-01 Ordinance 7: LAPSED: renumber 1 as 2 (a different section)\n"
   )
+}
+
+fn lettered_edition() -> Edition {
+  edition_for(2018, [("1", "", "A."), ("2", "", "B."), ("3", "", "C.")])
+}
+
+const line_of_2024 = "Edition: Code 2024, in force from 2024-01-01"
+
+test "a new edition undoes the city's repeals, renumberings and additions" {
+  code = Code(
+    [
+      lettered_edition(),
+      edition_for(2024, [("1", "", "New A."), ("2", "", "New B."), ("3", "", "New C.")]),
+    ],
+    [
+      amend("2019-01-01", "1", :delete_section),
+      amend("2019-01-01", "2", renumbering("7")),
+      amend("2019-01-01", "9", adding("D.")),
+    ].map(amendment => Amendment { ..amendment, ordinance: "19-1" }),
+  )
+  lapsed = "2019-01-01 Ordinance 19-1: LAPSED:"
+  moved = "2024-01-01 Edition Code 2024:"
+  (number, section, wording, history): (Number, Str, Str, Text) = each(
+    ("3", "3", "New C.\n", ""),
+    ("1", "1", "New A.\n", "{lapsed} delete section 1\n"),
+    ("2", "2", "New B.\n", "{lapsed} renumber 2 as 7\n{moved} renumber 7 as 2\n"),
+    ("7", "2", "New B.\n", "{lapsed} renumber 2 as 7\n{moved} renumber 7 as 2\n"),
+    ("9", "9", "", "{lapsed} add section 9\n{moved} delete section 9\n"),
+  )
+  answer = assemble(code, number, date("2024-01-01"))
+  expect answer.status == if number == "9" { Status.deleted } else { Status.in_force }
+  expect answer.section == section and not answer.is_reused
+  expect answer.text == "{wording}\n{line_of_2024}\n{history}"
+}
+
+test "numbers can swap, and a section is followed through every edition" {
+  code = Code(
+    [
+      lettered_edition(),
+      edition_for(2021, [("1", "2", "New B."), ("2", "1", "New A."), ("4", "3", "New C.")]),
+      edition_for(2024, [("5", "4", "Newest C.")]),
+    ],
+    [Amendment { ..amend("2025-01-01", "3", replacing("Newest", "Local")), ordinance: "25-1" }],
+  )
+  (number, other, wording): (Number, Str, Str) = each(("1", "2", "New B."), ("2", "1", "New A."))
+  swapped = assemble(code, number, date("2021-01-01"))
+  expect swapped.is_reused and swapped.text == """
+    {wording}
+
+    Edition: Code 2021, in force from 2021-01-01
+    2021-01-01 Edition Code 2021: renumber {number} as {other} (a different section)
+    2021-01-01 Edition Code 2021: renumber {other} as {number}
+
+    """
+
+  followed = assemble(code, "3", date("2025-01-01"))
+  expect followed.section == "5" and not followed.is_reused
+  expect followed.text == """
+    Local C.
+
+    {line_of_2024}
+    2021-01-01 Edition Code 2021: renumber 3 as 4
+    2024-01-01 Edition Code 2024: renumber 4 as 5
+    2025-01-01 Ordinance 25-1: in 3, replace "Newest" with "Local" (by then it was 5)
+
+    """
 }

@@ -31,11 +31,15 @@ pub data Entry {
 // An edition, without its sections.
 pub data Adoption { title: Line, effective: Date }
 
+// A section that was in force the day before an edition, which renumbered it or else deleted it.
+pub data Move { edition: Adoption, section: SectionId, from: Number, to: Number? }
+
 pub data Finding {
   edition: Adoption,  // the one that governs the date, or else the earliest
   version: Version?,
   history: List<Entry>,  // that edition's amendments
   lapsed: List<Entry>,   // the earlier editions' amendments that were applied
+  moves: List<Move>,
 }
 
 // There are none if the section didn't exist, or had been deleted.
@@ -51,6 +55,7 @@ pub type Code {
   printed: Map<Text, SectionId> = Map(),  // the latest edition's sections, by their printed numbers
   versions: List<Version> = [],
   pub readonly history: List<Entry> = [],
+  moves: List<Move> = [],
 }
   // The next position is an id that no section has yet.
   claim every version in @versions { version.id < SectionId(@versions.size) }
@@ -303,6 +308,7 @@ pub fn Code.look_up(self, number: Str, date: Date) -> Finding {
   claim if result.version is some(version) { version.since <= date }
   claim every entry in result.history { entry.amendment.effective <= date }
   claim every entry in result.lapsed { entry.amendment.effective <= date }
+  claim every move in result.moves { move.edition.effective <= date }
 
   // An earlier edition's amendment is only ever given as lapsed, and then only if it was applied.
   spec first_day = result.edition.effective
@@ -346,6 +352,10 @@ pub fn Code.look_up(self, number: Str, date: Date) -> Finding {
     history: entries.filter(entry => entry.amendment.effective >= edition.effective),
     lapsed: entries.filter(
       entry => entry.amendment.effective < edition.effective and entry.problem is none
+    ),
+    moves: @moves.filter(
+      move => move.edition.effective <= date
+        and (move.section == version?.id or move.from == number)
     ),
   }
 }

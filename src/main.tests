@@ -275,6 +275,76 @@ test "a permit from before an edition gets the same reply as if that hadn't been
   })
 }
 
+test "a new edition's answers say what lapsed, and what it renumbered or deleted" {
+  (first, second) = each((code_2018, code_2024), (code_2024, code_2018))
+  with_editions([first, second], "[{deeper_pipe}]", () => expect_answers_of_2024())
+}
+
+fn expect_answers_of_2024() {
+  moved = send("CITE 305.5 2024-01-01")
+  expect moved.contains("status: in-force\nsection: 305.5\nnumber-reused: yes\nunapplied: 0\n")
+  expect body(moved) == "Bury water pipe 12 inches.\n\n{history_of_305_5}"
+
+  added = send("CITE 305.4 2024-01-01")
+  expect added.contains("status: in-force\nsection: 305.4\nnumber-reused: yes\nunapplied: 0\n")
+  expect body(added) == """
+    Prevent corrosion.
+
+    Edition: Code 2024, in force from 2024-01-01
+    2024-01-01 Edition Code 2024: renumber 305.4 as 305.5 (a different section)
+
+    """
+
+  dropped = send("CITE 305.8 2024-01-01")
+  expect dropped.contains("status: deleted\nsection: 305.8\nnumber-reused: no\nunapplied: 0\n")
+  expect body(dropped) == """
+
+    Edition: Code 2024, in force from 2024-01-01
+    2024-01-01 Edition Code 2024: delete section 305.8
+
+    """
+}
+
+const history_of_305_5 = """
+  Edition: Code 2024, in force from 2024-01-01
+  2019-07-01 Ordinance 19-14: LAPSED: in 305.4, replace "12 inches" with "18 inches"
+  2024-01-01 Edition Code 2024: renumber 305.5 as 305.6 (a different section)
+  2024-01-01 Edition Code 2024: renumber 305.4 as 305.5
+
+  """
+
+test "the city keeps an amendment by enacting it again on the edition's first day" {
+  again = """
+    \{"ordinance": "23-40", "effective": "2024-01-01", "section": "305.5",
+     "change": \{"action": "replace", "target": "12 inches", "wording": "18 inches"}}
+    """
+  with_editions([code_2018, code_2024], "[{deeper_pipe}, {again}]", () => {
+    line = `2024-01-01 Ordinance 23-40: in 305.5, replace "12 inches" with "18 inches"`
+    expect body(send("CITE 305.5 2024-01-01"))
+      == "Bury water pipe 18 inches.\n\n{history_of_305_5}{line}\n"
+  })
+}
+
+test "a failed amendment is always logged, but only counted while its edition governs" {
+  failures = """
+    \{"ordinance": "21-3", "effective": "2021-02-01", "section": "305.4",
+     "change": \{"action": "delete", "target": "copper"}},
+    \{"ordinance": "25-1", "effective": "2025-01-01", "section": "305.8",
+     "change": \{"action": "delete", "target": "lead"}}
+    """
+  with_editions([code_2018, code_2024], "[{deeper_pipe}, {failures}]", () => {
+    expect scenarios.Checkpoint {}.log_lines().filter(line => line.contains("Ordinance")) == [
+      `2021-02-01 Ordinance 21-3: NOT APPLIED, as its target wording was missing: in 305.4, delete "copper"`,
+      `2025-01-01 Ordinance 25-1: NOT APPLIED, as the section had been deleted: in 305.8, delete "lead"`,
+    ]
+    expect field(send("CITE 305.4 2023-12-31"), "unapplied") == "1"
+    expect_answers_of_2024()
+
+    dropped = send("CITE 305.8 2025-01-01")
+    expect field(dropped, "status") == "deleted" and field(dropped, "unapplied") == "1"
+  })
+}
+
 test "an edition that can't follow the one before stops the server from starting" {
   (from, to, fault) = each(
     ("2024-01-01", "2018-01-01", "take effect on the same day"),

@@ -1,11 +1,12 @@
-// Compares the server with a clerk who starts again from the edition for each question, and edits
-// one copy of it by hand. There are few numbers, words and years, so that amendments often collide.
+// Compares the server with a clerk who starts again from the first edition for each question, and
+// edits one copy of it by hand. There are few numbers, words and years, so that amendments and
+// editions often collide.
 import ./amendment { Amendment, Change, Clauses, Edit, NewClauses, Problem, Target }
 import ./answer
 import ./code { Code }
-import ./edition { Line, Number }
+import ./edition { Edition, Line, Number }
 import ./samples {
-  adding, amend, body, code_of, date, fetch_parts, field, lines, renumbering, replacing,
+  adding, amend, body, date, edition_for, fetch_parts, field, lines, renumbering, replacing,
 }
 
 type Label = one | two | three
@@ -27,9 +28,17 @@ data Step { ordinance: u8, year: Year, label: Label, action: Action }
 
 data Outcome { step: Step, problem: Problem? }
 
+// A later edition, which takes effect on the same day as that year's amendments.
+data Printed { label: Label, formerly: Label?, word: Word }
+data Printing { year: Year, sections: List<Printed> }
+
+// What an edition did to a page. With no `to`, it took the page out.
+data Shift { year: Year, page: Int, from: Label, to: Label? }
+
 // A note is the position of an outcome in the binder.
 data Page {
   label: Label,
+  printed_as: Label? = none,  // in the edition that governs
   clauses: List<List<Word>>,
   is_repealed: Bool = false,
   notes: List<Int> = [],
@@ -38,7 +47,13 @@ data Page {
 // Each number has an index card, which lists the pages that it has been written on.
 data Card { pages: List<Int> = [], notes: List<Int> = [] }
 
-data Binder { pages: List<Page>, cards: Map<Label, Card>, outcomes: List<Outcome> = [] }
+data Binder {
+  pages: List<Page>,
+  cards: Map<Label, Card>,
+  edition: Year = 2018,
+  outcomes: List<Outcome> = [],
+  shifts: List<Shift> = [],
+}
 
 fn Binder.is_in_use(self, label: Label) -> Bool {
   @pages.any(page => page.label == label and not page.is_repealed)
@@ -105,12 +120,39 @@ fn Binder.carry_out(edit self, step: Step) fails Problem {
   @pages[at] = page
 }
 
+fn Binder.adopt(edit self, printing: Printing) {
+  before = copy @pages
+  @edition = printing.year
+  @pages = before.map(page => Page { ..page, printed_as: none, clauses: [], is_repealed: true })
+  for Printed { label, formerly, word } in printing.sections {
+    is_taken = formerly is none and printing.sections.any(other => other.formerly == label)
+    at = before.find_where(page => not is_taken and page.printed_as == (formerly else label))
+      else @pages.size
+    page = Page {
+      label,
+      printed_as: label,
+      clauses: [[word]],
+      notes: before.get(at)?.notes else [],
+    }
+
+    if at < before.size { @pages[at] = page } else { @pages.push(page) }
+    @cards[label].pages.push(at)
+  }
+
+  for at, was in before {
+    to = @pages[at].printed_as
+    if not was.is_repealed and to != was.label {
+      @shifts.push(Shift { year: printing.year, page: at, from: was.label, to })
+    }
+  }
+}
+
 // Returns the binder at the end of a year.
-fn replay(steps: [Step], last_year: Year) -> Binder {
+fn replay(printings: [Printing], steps: [Step], last_year: Year) -> Binder {
   var binder = Binder {
     pages: [
-      Page { label: :one, clauses: [[:pipe, :tube]] },
-      Page { label: :two, clauses: [[:hose], [:pipe]] },
+      Page { label: :one, printed_as: :one, clauses: [[:pipe, :tube]] },
+      Page { label: :two, printed_as: :two, clauses: [[:hose], [:pipe]] },
     ],
     cards: Map.of_pairs([
       (Label.one, Card { pages: [0] }),
@@ -120,6 +162,10 @@ fn replay(steps: [Step], last_year: Year) -> Binder {
   }
 
   for year in 2018..=last_year {
+    if printings.first_where(found => found.year == year) is some(printing) {
+      binder.adopt(printing)
+    }
+
     for step in steps.filter(step => step.year == year) {
       var outcome = Outcome { step, problem: none }
       binder.carry_out(step) catch problem {
@@ -159,19 +205,69 @@ fn amendment_for(step: Step) -> Amendment {
   Amendment { ..amendment, ordinance: Line("{step.ordinance}") }
 }
 
-fn code_for(steps: [Step]) -> Code {
-  code_of([("one", "pipe tube"), ("two", "hose\npipe")], steps.map(step => amendment_for(step)))
+// Keeps one edition for each later year, and leaves out of it just what the server would refuse.
+fn adoptable(drawn: [Printing]) -> List<Printing> {
+  var printings = List<Printing>(), printed: List<Label> = [:one, :two]
+  for year in 2019..=2021 {
+    printing = drawn.first_where(found => found.year == year) else continue
+    var sections = List<Printed>()
+    for section in printing.sections {
+      if sections.any(other => other.label == section.label) { continue }
+      is_allowed = section.formerly is some(former)
+        and printed.has(former)
+        and not sections.any(other => other.formerly == former)
+      sections.push(if is_allowed { section } else { Printed { ..section, formerly: none } })
+    }
+
+    printed = sections.map(section => section.label)
+    printings.push(Printing { year, sections })
+  }
+
+  printings
 }
 
-fn expect_history(history: [Str], outcomes: [Outcome]) {
-  expect history.size == outcomes.size
-  for at, Outcome { step, problem } in outcomes {
-    warning = problem.map(why => "NOT APPLIED, as {why.reason}: ") else ""
-    instruction = amendment_for(step).instruction()
-    expect history[at].starts_with(
-      "{step.year}-07-01 Ordinance {step.ordinance}: {warning}{instruction}"
+fn dated_edition(year: Year, sections: [(Str, Str, Str)]) -> Edition {
+  Edition { ..edition_for(year, sections), effective: date("{year}-07-01") }
+}
+
+// The editions are given latest first.
+fn code_for(printings: [Printing], steps: [Step]) -> Code {
+  later = printings.reversed().map(
+    printing => dated_edition(
+      printing.year,
+      printing.sections.map(
+        section => (section.label.name, section.formerly?.name else "", section.word.name)
+      ),
     )
+  )
+  first = edition_for(2018, [("one", "", "pipe tube"), ("two", "", "hose\npipe")])
+  Code(later + [first], steps.map(step => amendment_for(step)))
+}
+
+// Returns how each line of the history begins. An edition's line is given whole, with its end.
+fn Binder.history(self, label: Label, page: Int?, outcomes: [Outcome]) -> List<Text> {
+  var history = List<Text>()
+  for year in 2018..=2021 {
+    shifts = @shifts.filter(shift => shift.year == year)
+    for shift in shifts.filter(shift => shift.page != page and shift.from == label) {
+      history.push("{shift.line()} (a different section)\n")
+    }
+
+    for shift in shifts.filter(shift => shift.page == page) { history.push("{shift.line()}\n") }
+    for Outcome { step, problem } in outcomes.filter(outcome => outcome.step.year == year) {
+      warning = problem.map(why => "NOT APPLIED, as {why.reason}: ") else ""
+      lapse = if year < @edition { "LAPSED: " } else { "" }
+      instruction = amendment_for(step).instruction()
+      history.push("{year}-07-01 Ordinance {step.ordinance}: {warning}{lapse}{instruction}")
+    }
   }
+
+  history
+}
+
+fn Shift.line(self) -> Text {
+  change = @to.map(to => "renumber {@from} as {to}") else "delete section {@from}"
+  "{@year}-07-01 Edition Code {@year}: {change}"
 }
 
 fn Binder.expect_replies(self, label: Label, replies: [Text]) {
@@ -181,8 +277,15 @@ fn Binder.expect_replies(self, label: Label, replies: [Text]) {
   card = @cards[label]
   page = card.pages.last().map(at => @pages[at])
   notes = Set.of(card.notes + (page?.notes else []))
-  outcomes = notes.keys().sorted().map(note => @outcomes[note])
-  expect_history(history[1..], outcomes)
+  outcomes = notes.keys()
+    .sorted()
+    .map(note => @outcomes[note])
+    .filter(outcome => outcome.problem is none or outcome.step.year >= @edition)
+  expected = @history(label, card.pages.last(), outcomes)
+  expect history[0].starts_with("Code {@edition}, in force from {@edition}-")
+  expect history.size == expected.size + 1
+  for at, start in expected { expect "{history[at + 1]}\n".starts_with(start) }
+
   expect wording.lines().map(clause => clause.words().list().join(" "))
     == (page?.clauses else []).map(words => words.map(word => word.name).join(" "))
 
@@ -215,11 +318,13 @@ fn with_repeats(steps: [Step], pastes: [(u8, u8)]) -> List<Step> {
 test "the header, the wording and the history are the clerk's" (
   drawn: List<Step>,
   pastes: List<(u8, u8)>,
+  later: List<Printing>,
 ) {
   steps = with_repeats(drawn, each([], pastes))
-  code = code_for(steps)
+  printings = adoptable(each([], later))
+  code = code_for(printings, steps)
   for year in 2018..=2021 {
-    binder = replay(steps, year)
+    binder = replay(printings, steps, year)
     expect code.history[..binder.outcomes.size].map(entry => entry.problem)
       == binder.outcomes.map(outcome => outcome.problem)
     for label in Label.all {
@@ -228,12 +333,17 @@ test "the header, the wording and the history are the clerk's" (
   }
 }
 
-test "an answer is just what it would be if the later amendments had never been passed" (
+test "an answer is just what it would be without the later amendments and editions" (
   steps: List<Step>,
+  later: List<Printing>,
 ) {
-  code = code_for(steps)
+  printings = adoptable(each([], later))
+  code = code_for(printings, steps)
   for year in 2018..=2021 {
-    earlier = code_for(steps.filter(step => step.year < year))
+    earlier = code_for(
+      printings.filter(printing => printing.year < year),
+      steps.filter(step => step.year < year),
+    )
     eve = date("{year}-06-30")
     for label in Label.all {
       number = Number(label.name)
@@ -245,9 +355,11 @@ test "an answer is just what it would be if the later amendments had never been 
 test "entering amendments again changes no section's wording or number" (
   steps: List<Step>,
   pastes: List<(u8, u8)>,
+  later: List<Printing>,
 ) {
-  once = code_for(steps)
-  again = code_for(with_repeats(steps, pastes))
+  printings = adoptable(each([], later))
+  once = code_for(printings, steps)
+  again = code_for(printings, with_repeats(steps, pastes))
   for year in 2018..=2021 {
     day = date("{year}-07-01")
     for label in Label.all {

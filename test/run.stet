@@ -97,23 +97,76 @@ fn check_long_section(port: net.Port) {
   if text != "{wording}\nEdition: Big, in force from 2018-01-01\n" { panic("the parts don't join") }
 }
 
-fn main() {
+const edition_years = [2015, 2018, 2021, 2024]
+
+// Each edition adds 1 to every number, and the city adds a clause to its first 2,000 sections.
+fn write_editions() {
+  var amendments = List<Text>()
+  for shift, year in edition_years {
+    sections = List.filled_by(5_000, i => {
+      former = if shift == 0 { "" } else { "\"formerly\": \"{i + shift}\"," }
+      "\{\"number\": \"{i + shift + 1}\", {former} \"clauses\": [\"Rule {i + 1} of {year}.\"]}"
+    })
+
+    io.save(
+      "code-{year}.json",
+      """
+        \{"title": "Code {year}", "effective": "{year}-01-01", "sections": [{sections.join(",")}]}
+        """,
+    )
+    for i in 0..2_000 {
+      amendments.push("""
+        \{"ordinance": "{year}-1", "effective": "{year}-06-01", "section": "{i + shift + 1}",
+         "change": \{"action": "insert_clauses", "clauses": ["Local."]}}
+        """)
+    }
+  }
+
+  io.save("amendments.json", "[{amendments.join(",")}]")
+}
+
+fn check_followed_section(port: net.Port, number: Str) {
+  socket = connect(port)
+  send(socket, "{number} 2025-01-01")
+  first = receive(socket)
+  var text = copy first.body
+  if first.field("part") == "1/2" {
+    send(socket, "{number} 2025-01-01 2 {first.field("digest")}")
+    text.add(receive(socket).body)
+  }
+
+  if first.field("section") != "4"
+      or not text.starts_with("Rule 1 of 2024.\nLocal.\n\nEdition: Code 2024,")
+      or text.count("LAPSED") != 3 {
+    panic("wrong answer: {first.header} {text}")
+  }
+}
+
+fn with_server(port: net.Port, editions: [Text], check: fn()) {
   program = Env.get("PROGRAM") else panic("PROGRAM isn't set")
-  port = settings.port("PORT") else panic("PORT isn't set")
-  write_files()
-  command = exec.any_program(program, [
-    "--listen",
-    "127.0.0.1:{port}",
-    "--edition",
-    "edition.json",
-    "--amendments",
-    "amendments.json",
-  ])
+  var arguments: List<Text> = ["--listen", "127.0.0.1:{port}", "--amendments", "amendments.json"]
+  for edition in editions { arguments.extend(["--edition", edition]) }
+  command = exec.any_program(program, arguments)
   :started(server) = exec.start(command, exec.Start { output: :pipe, error: :inherit })
     else panic("the server didn't start")
   if Exec.stream(server, :output)?.next() is none { panic("the server didn't start") }
 
-  check_many_handhelds(port)
-  check_long_section(port)
+  check()
   if exec.stop(server, :term, 10s) is not :exited(0) { panic("the server didn't stop cleanly") }
+}
+
+fn main() {
+  port = settings.port("PORT") else panic("PORT isn't set")
+  write_files()
+  with_server(port, ["edition.json"], () => {
+    check_many_handhelds(port)
+    check_long_section(port)
+  })
+
+  write_editions()
+  started = Clock.monotonic()
+  with_server(port, edition_years.map(year => "code-{year}.json"), () => {
+    if Clock.monotonic() - started > 10s { panic("four editions took over 10 s to start") }
+    for number in ["1", "4"] { check_followed_section(port, number) }
+  })
 }

@@ -6,25 +6,165 @@ fn Adoption.of(edition: Edition) -> Adoption {
   Adoption { title: edition.title, effective: edition.effective }
 }
 
-fn Code.adopt(edit self, edition: Edition) {
-  proved require every version in @versions { version.since <= edition.effective }
-  proved require not repeats_number(edition.sections)
-  proved require @printed.is_empty() or not repeats_former(edition.sections)
+spec fn Code.can_adopt(self, edition: Edition) -> Bool {
+  not repeats_number(edition.sections)
+    and (@printed.is_empty() or not repeats_former(edition.sections))
+    and every version in @versions { version.since <= edition.effective }
+}
 
+fn Code.adopt(edit self, edition: Edition) {
+  proved require @can_adopt(edition)
+
+  // An edition never affects a date before it took effect.
+  claim every number: Number {
+    every date: Date {
+      if date < edition.effective {
+        identical(@look_up(number, date), (old self).look_up(number, date))
+      }
+    }
+  }
+
+  claim @adoptions == old @adoptions + [Adoption.of(edition)] and @earliest == old @earliest
+  claim identical(@history, old @history)
+  claim every version in @versions { version.since <= edition.effective }
+
+  // From then on, each of its numbers finds that section's wording. It's the section that it
+  // continues, or else one that there has never been.
+  claim every section in edition.sections {
+    every date: Date {
+      if date >= edition.effective {
+        @find(section.number, date) is some(found)
+          and is_as_printed(found, section, edition)
+          and @printed.get(section.number) == found.id
+          and match continued_by(section, edition, old @printed) {
+            some(id) => found.id == id
+            none => found.id >= SectionId(old @versions.size)
+          }
+      }
+    }
+  }
+
+  claim every number, _ in @printed {
+    any section in edition.sections { section.number == number }
+  }
+
+  // Nothing else is in force, whatever number it's asked for by.
+  claim every number: Number {
+    every date: Date {
+      if date >= edition.effective
+          and @find(number, date) is some(found)
+          and found.clauses is not none {
+        any section in edition.sections { is_as_printed(found, section, edition) }
+      }
+    }
+  }
+
+  // A number that it doesn't print still finds the same section.
+  claim every number: Number {
+    every date: Date {
+      if date >= edition.effective and edition.sections.all(section => section.number != number) {
+        @find(number, date)?.id == (old self).find(number, date)?.id
+      }
+    }
+  }
+
+  spec before = self
   outgoing = sections_in_force(@versions)
   repealed = outgoing.map(version => Version { ..version, since: edition.effective, clauses: none })
   incoming = sections_of(edition, @printed, position: @versions.size + repealed.size)
 
+  prove every j in 0..incoming.size {
+    every i in 0..j { incoming[i].number != incoming[j].number }
+  }
+
+  prove every j in 0..incoming.size {
+    every i in 0..j { incoming[i].id != incoming[j].id }
+  }
+
+  spec enacted = incoming
+  spec ended = repealed
+  spec moves = moves_made(Adoption.of(edition), outgoing, incoming)
   @adoptions.push(Adoption.of(edition))
   @moves.append(moves_made(Adoption.of(edition), outgoing, incoming))
   @printed = Map.of(incoming, version => (version.number, version.id))
   @versions.append(repealed)
   @versions.append(incoming)
+  prove is_replaced(before, self, ended, enacted, edition.effective)
+  prove every number: Number {
+    every date: Date {
+      if date < edition.effective {
+        identical(@look_up(number, date), before.look_up(number, date))
+      }
+    }
+  } by {
+    later_additions_are_passed_over(
+      before,
+      self,
+      ended + enacted,
+      moves,
+      Adoption.of(edition),
+      number,
+      date,
+    )
+  }
+
+  prove every at, section in edition.sections {
+    every date: Date {
+      if date >= edition.effective { @find(section.number, date) == enacted[at] }
+    }
+  } by {
+    enacted_is_found(before, self, ended, enacted, edition.effective, at, date)
+  }
+
+  prove every at, section in edition.sections { @printed.get(section.number) == enacted[at].id }
+  prove every number: Number {
+    every date: Date {
+      if date >= edition.effective
+          and @find(number, date) is some(found)
+          and found.clauses is not none {
+        enacted.has(found)
+      }
+    }
+  } by {
+    only_enacted_is_in_force(before, self, ended, enacted, edition.effective, number, date)
+  }
+
+  prove every number: Number {
+    every date: Date {
+      if date >= edition.effective and enacted.all(version => version.number != number) {
+        @find(number, date)?.id == before.find(number, date)?.id
+      }
+    }
+  } by {
+    other_numbers_are_kept(before, self, ended, enacted, edition.effective, number, date)
+  }
 }
 
 fn sections_in_force(versions: [Version]) -> List<Version> {
+  claim every at, version in versions {
+    if is_current(versions, at) and version.clauses is not none { result.has(version) }
+  }
+
+  claim every version in result {
+    version.clauses is not none
+      and any at in 0..versions.size { versions[at] == version and is_current(versions, at) }
+  }
+
   var found = List<Version>(), seen = Set<SectionId>()
-  for version in reverse versions {
+  for done, version in reverse versions {
+    invariant every id: SectionId {
+      seen.has(id) == any at in done..versions.size { versions[at].id == id }
+    }
+
+    invariant every at in done..versions.size {
+      if is_current(versions, at) and versions[at].clauses is not none { found.has(versions[at]) }
+    }
+
+    invariant every kept in found {
+      kept.clauses is not none
+        and any at in 0..versions.size { versions[at] == kept and is_current(versions, at) }
+    }
+
     if seen.add(version.id) and version.clauses is not none { found.push(version) }
   }
 
@@ -33,9 +173,24 @@ fn sections_in_force(versions: [Version]) -> List<Version> {
 
 // `printed` is the edition before, and `position` is where the first of these versions will go.
 fn sections_of(edition: Edition, printed: Map<Text, SectionId>, position: Size) -> List<Version> {
+  proved require position + edition.sections.size <= 1 << 56
+  claim result.size == edition.sections.size
+  claim every at, section in edition.sections {
+    is_as_printed(result[at], section, edition)
+      and result[at].id == (continued_by(section, edition, printed) else SectionId(position + at))
+  }
+
   named = Set.of(edition.sections.filter_map(section => section.formerly))
   var versions = List<Version>()
   for at, section in edition.sections {
+    invariant versions.size == at
+    invariant every done in 0..at {
+      is_as_printed(versions[done], edition.sections[done], edition)
+        and versions[done].id
+          == (continued_by(edition.sections[done], edition, printed)
+            else SectionId(position + done))
+    }
+
     continued = match section.formerly {
       some(former) => printed.get(former)
       none => if named.has(section.number) { none } else { printed.get(section.number) }
@@ -53,6 +208,8 @@ fn sections_of(edition: Edition, printed: Map<Text, SectionId>, position: Size) 
 }
 
 fn moves_made(edition: Adoption, outgoing: [Version], incoming: [Version]) -> List<Move> {
+  claim every move in result { move.edition == edition }
+
   new_numbers = Map.of(incoming, version => (version.id, version.number))
   outgoing
     .map(was => Move { edition, section: was.id, from: was.number, to: new_numbers.get(was.id) })

@@ -115,8 +115,12 @@ pub fn assemble(code: Code, number: Number, date: Date) -> Answer {
   spec found = code.look_up(number, date).clauses()
   claim written(found).is_prefix_of(result.text)
 
-  // Nothing is added to that wording.
-  claim (written(found) + "\nEdition: ".bytes).is_prefix_of(result.text)
+  // Nothing is added to that wording, and the history begins by naming the edition that was found.
+  spec named = code.look_up(number, date).edition
+  claim (
+    written(found) + "\nEdition: {named.title}, in force from {named.effective}\n".bytes
+  ).is_prefix_of(result.text)
+  claim (result.status == :before_edition) == (date < named.effective)
 
   // The warning of exceptions goes by all of that wording, and by none of the history.
   claim result.wording_size == written(found).size
@@ -128,8 +132,7 @@ pub fn assemble(code: Code, number: Number, date: Date) -> Answer {
   claim result.unapplied == history.count(entry => entry.problem is not none)
 
   // A section is given under its number on that date, and a deleted one is never called in force.
-  claim if date >= code.look_up(number, date).edition.effective
-      and code.look_up(number, date).version is some(version) {
+  claim if date >= named.effective and code.look_up(number, date).version is some(version) {
     result.section == version.number
       and result.status.label == if version.clauses is none { "deleted" } else { "in-force" }
   }

@@ -3,12 +3,13 @@
 // Every edition is adopted and every amendment is applied once, when the server starts. That only
 // ever adds to the lists that a lookup reads, and dates what it adds, so a lookup for an earlier
 // date passes over it.
-part adoption, meaning, proofs/code, proofs/order, proofs/repeats
+part adoption, meaning, proofs/adoption, proofs/code, proofs/editions, proofs/order, proofs/repeats
 
 import time { Date }
 import ./amendment { Amendment, Change, Clauses, Edit, NewClauses, NewNumber, Problem, Target }
 import ./edition {
-  Edition, Line, Number, Section, in_sequence, is_valid_sequence, repeats_former, repeats_number,
+  Edition, Line, Number, Section, can_follow, in_sequence, is_valid_sequence, repeats_former,
+  repeats_number,
 }
 import ./wording { Place, insert_clauses, is_missing, is_only_at, is_spliced, replace_target }
 
@@ -59,12 +60,20 @@ pub type Code {
 }
   // The next position is an id that no section has yet.
   claim every version in @versions { version.id < SectionId(@versions.size) }
+  // Each printed number stands for a section of its own.
+  claim are_apart(@printed, SectionId(@versions.size))
   // No section that's in force is hidden by another one with its number.
   claim every at, version in @versions {
     if version.clauses is not none and is_current(@versions, at) {
       every later in at + 1..@versions.size { @versions[later].number != version.number }
     }
   }
+
+spec fn are_apart(printed: Map<Text, SectionId>, unused: SectionId) -> Bool {
+  every number, id in printed {
+    id < unused and every other, other_id in printed { other == number or other_id != id }
+  }
+}
 
 spec fn is_current(versions: [Version], at: Int) -> Bool {
   0 <= at < versions.size
@@ -120,12 +129,39 @@ pub fn Code.new(editions: [Edition], amendments: [Amendment]) -> Code {
 
   var code = Code { earliest }, seen = Set<Amendment>(), adopted = 0, applied = 0
   while adopted < sequence.size or applied < ordered.size {
+    invariant 0 <= adopted <= sequence.size and 0 <= applied <= ordered.size
+    invariant adopted > 0 or code.printed.is_empty()
+    invariant adopted == 0
+      or applied == ordered.size
+      or sequence[adopted - 1].effective <= ordered[applied].effective
+    invariant applied == 0
+      or adopted == sequence.size
+      or ordered[applied - 1].effective < sequence[adopted].effective
+    invariant every version in code.versions {
+      (adopted == sequence.size or version.since <= sequence[adopted].effective)
+        and (applied == ordered.size or version.since <= ordered[applied].effective)
+    }
+
+    invariant code.history.map(entry => entry.amendment) == ordered[..applied]
+    invariant every earlier: Amendment { seen.has(earlier) == ordered[..applied].has(earlier) }
+    invariant replayed(Adoption.of(sequence[0]), sequence[..adopted], ordered[..applied])
+        is some(expected)
+      and identical(code, expected)
+
     // An amendment that's dated on an edition's first day applies to the new wording.
     if sequence.get(adopted) is some(edition)
         and (applied == ordered.size or edition.effective <= ordered[applied].effective) {
+      prove not repeats_number(edition.sections)
+      prove adopted == 0 or can_follow(edition, sequence[adopted - 1])
+      prove code.printed.is_empty() or not repeats_former(edition.sections)
+      prove every version in code.versions { version.since <= edition.effective }
+      prove ends_with_edition(sequence[..adopted + 1], ordered[..applied])
+      prove sequence[..adopted + 1][..adopted] == sequence[..adopted]
       code.adopt(edition)
       adopted += 1
     } else {
+      prove not ends_with_edition(sequence[..adopted], ordered[..applied + 1])
+      prove ordered[..applied + 1][..applied] == ordered[..applied]
       code.apply(ordered[applied], is_repeat: not seen.add(ordered[applied]))
       applied += 1
     }
@@ -147,6 +183,9 @@ fn Code.apply(edit self, amendment: Amendment, is_repeat: Bool) {
       }
     }
   }
+
+  // It's no part of any edition.
+  claim identical(self, Code { ..old self, versions: @versions, history: @history })
 
   // Every amendment is recorded, and one that can't be applied changes no section.
   claim @history.last() is some(last)
@@ -176,6 +215,11 @@ fn Code.apply(edit self, amendment: Amendment, is_repeat: Bool) {
   // It's recorded against the section that it names, so that the section's other numbers find it.
   claim if amendment.change is not :add_section(_) {
     @history.last() is some(last) and last.section == was?.id
+  }
+
+  claim if obstacle is none {
+    @history.last() is some(last)
+      and last.section == @find(amendment.section, amendment.effective)?.id
   }
 
   // From then on, every number that found the section finds it as amended, and so does its new

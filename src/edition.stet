@@ -54,7 +54,7 @@ pub spec fn repeats_former(sections: [Section]) -> Bool {
   }
 }
 
-spec fn can_follow(edition: Edition, before: Edition) -> Bool {
+pub spec fn can_follow(edition: Edition, before: Edition) -> Bool {
   edition.effective != before.effective
     and not repeats_former(edition.sections)
     and every section in edition.sections {
@@ -86,8 +86,24 @@ fn Edition.check_follows(self, before: Edition) fails InvalidEdition {
   if @effective == before.effective { fail :same_day(@title, before.title) }
 
   var printed = Set<Text>(), named = Set<Text>()
-  for section in before.sections { printed.add(section.number) }
-  for section in @sections {
+  for at, section in before.sections {
+    invariant every number: Text {
+      printed.has(number) == any done in 0..at { before.sections[done].number == number }
+    }
+
+    printed.add(section.number)
+  }
+
+  for at, section in @sections {
+    invariant every number: Text {
+      named.has(number) == any done in 0..at { @sections[done].formerly == number }
+    }
+
+    invariant not repeats_former(@sections[..at])
+    invariant every done in 0..at {
+      if @sections[done].formerly is some(former) { printed.has(former) }
+    }
+
     former = section.formerly else continue
     if not printed.has(former) { fail :unknown_former(@title, former) }
     if not named.add(former) { fail :repeated_former(@title, former) }

@@ -1,5 +1,5 @@
-// What an amendment means, for the claims of `Code.apply`. It's written apart from `Code.amended`,
-// which does the work, so that one slip can't change both.
+// What an amendment and an edition mean, for the claims of `Code.apply` and `Code.adopt`. It's
+// written apart from the code that does the work, so that one slip can't change both.
 part of code
 
 spec fn target_of(change: Change) -> Line? {
@@ -88,4 +88,30 @@ spec fn number_given(amendment: Amendment) -> Number? {
 // Whether someone who has read the amendment might ask for this number.
 pub spec fn mentions(amendment: Amendment, number: Str) -> Bool {
   amendment.section == number or (number_given(amendment) is some(given) and given == number)
+}
+
+// The printed number, in the edition before, of the section that this one continues if there's one.
+spec fn former_number(section: Section, edition: Edition) -> Text? {
+  if section.formerly is not none { return section.formerly }
+  if any other in edition.sections { other.formerly is some(former) and former == section.number } {
+    return none
+  }
+
+  section.number
+}
+
+spec fn continued_by(
+  section: Section,
+  edition: Edition,
+  before: Map<Text, SectionId>,
+) -> SectionId? {
+  former = former_number(section, edition) else return none
+  before.get(former)
+}
+
+// Whether the version is that section of the edition, with nothing changed.
+spec fn is_as_printed(version: Version, section: Section, edition: Edition) -> Bool {
+  version.since == edition.effective
+    and version.number == section.number
+    and version.clauses?.value == section.clauses
 }

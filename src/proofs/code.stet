@@ -11,7 +11,8 @@ fn Code.applied(self, amendment: Amendment) -> Code? {
 
 // Nor can it call `adopt`. To a proof, both are also none if the call doesn't return.
 fn Code.adopted(self, edition: Edition) -> Code? {
-  if @versions.any(version => version.since > edition.effective) { return none }
+  proved require @can_adopt(edition)
+
   var code = copy self
   code.adopt(edition)
   code
@@ -29,7 +30,8 @@ spec fn replayed(earliest: Adoption, editions: [Edition], amendments: [Amendment
 
   if ends_with_edition(editions, amendments) {
     before = replayed(earliest, editions[..editions.size - 1], amendments) else return none
-    return before.adopted(editions[editions.size - 1])
+    edition = editions[editions.size - 1]
+    return if before.can_adopt(edition) { before.adopted(edition) } else { none }
   }
 
   last = amendments.last() else return Code { earliest }
@@ -69,7 +71,15 @@ proof fn replay_can_stop(
   }
 
   if ends_with_edition(editions, ordered) and editions[editions.size - 1].effective > date {
-    replay_can_stop(earliest, editions[..editions.size - 1], ordered, number, date)
+    others = editions[..editions.size - 1]
+    replay_can_stop(earliest, others, ordered, number, date)
+    prove adopted_by(editions, date) == adopted_by(others, date)
+    if replayed(earliest, editions, ordered) is some(whole)
+        and replayed(earliest, others, ordered) is some(before) {
+      prove before.can_adopt(editions[editions.size - 1])
+      prove before.adopted(editions[editions.size - 1]) is some(after) and identical(after, whole)
+      prove identical(whole.look_up(number, date), before.look_up(number, date))
+    }
   } else if ordered.last() is some(last) and last.effective > date {
     replay_can_stop(earliest, editions, ordered[..ordered.size - 1], number, date)
   } else {
@@ -178,5 +188,16 @@ pub proof fn obstacle_is_found(
   }
 
   sequence = in_turn(editions)
+  by_date_is_stable(amendments)
   replay_records_obstacles(Adoption.of(sequence[0]), sequence, by_date(amendments), at)
+  latest_edition_governs(editions, amendments, number, date)
+  if Code(editions, amendments) returns code {
+    prove code.history.get(at) is some(entry)
+      and entry.amendment == amendment
+      and entry.problem == problem
+    prove sequence[0].effective <= amendment.effective
+    prove editions.has(sequence[0])
+    prove code.look_up(number, date).edition.effective <= amendment.effective
+    prove code.look_up(number, date).history.has(code.history[at])
+  }
 }

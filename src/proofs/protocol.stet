@@ -20,6 +20,25 @@ pub proof fn later_amendments_change_no_reply(
   later_amendments_change_no_finding(editions, a, b, asked.number, asked.date)
 }
 
+// Adding a later edition doesn't change one byte of a reply for a date before it. Nor does the
+// order in which the editions are given.
+pub proof fn later_editions_change_no_reply(
+  a: [Edition],
+  b: [Edition],
+  day: Date,
+  amendments: [Amendment],
+  datagram: [u8],
+  asked: Request,
+) {
+  require datagram.strip_prefix("CITE ") is some(rest) and parse_request(rest) == asked
+  require differ_only_after(a, b, day), asked.date <= day
+  claim if Code(a, amendments) returns one and Code(b, amendments) returns other {
+    reply_to(one, datagram) == reply_to(other, datagram)
+  }
+
+  later_editions_change_no_finding(a, b, day, amendments, asked.number, asked.date)
+}
+
 // An amendment in the file that can't be applied, as when its target wording is missing, is
 // reported in every answer for a number that it mentions from its date until the next edition,
 // whatever is passed after it.

@@ -76,6 +76,30 @@ proof fn replay_records_amendments(earliest: Adoption, editions: [Edition], orde
   }
 }
 
+spec fn have_same_sections(one: Code?, other: Code?) -> Bool {
+  some(a) = one else return true
+  some(b) = other else return true
+  identical(a.versions, b.versions) and identical(a.printed, b.printed)
+}
+
+proof fn repeat_is_passed_over(earliest: Adoption, editions: [Edition], ordered: [Amendment]) {
+  require ordered.last() is some(last) and ordered[..ordered.size - 1].has(last)
+  require not ends_with_edition(editions, ordered)
+  claim if replayed(earliest, editions, ordered) is some(code) {
+    replayed(earliest, editions, ordered[..ordered.size - 1]) is some(before)
+      and have_same_sections(code, before)
+  }
+
+  replay_records_amendments(earliest, editions, ordered[..ordered.size - 1])
+}
+
+proof fn history_affects_only_repeats(one: Code, other: Code, amendment: Amendment) {
+  require have_same_sections(one, other)
+  require not one.history.any(entry => entry.amendment == amendment)
+  require not other.history.any(entry => entry.amendment == amendment)
+  claim have_same_sections(one.applied(amendment), other.applied(amendment))
+}
+
 proof fn replay_passes_over_repeats(
   earliest: Adoption,
   editions: [Edition],
@@ -86,10 +110,18 @@ proof fn replay_passes_over_repeats(
   require a.sorted((x, y) => x.effective < y.effective),
     b.sorted((x, y) => x.effective < y.effective)
   decreases editions.size + a.size + b.size
-  claim if replayed(earliest, editions, a) is some(one)
-      and replayed(earliest, editions, b) is some(other) {
-    identical(one.versions, other.versions) and identical(one.printed, other.printed)
+  claim have_same_sections(replayed(earliest, editions, a), replayed(earliest, editions, b))
+
+  prove every amendment: Amendment { a.has(amendment) == b.has(amendment) }
+  prove if a.last() is some(last) {
+    b.has(last) and b.last() is some(other) and last.effective <= other.effective
   }
+
+  prove if b.last() is some(last) {
+    a.has(last) and a.last() is some(other) and last.effective <= other.effective
+  }
+
+  prove ends_with_edition(editions, a) == ends_with_edition(editions, b)
 
   if ends_with_edition(editions, a) {
     replay_passes_over_repeats(earliest, editions[..editions.size - 1], a, b)
@@ -99,11 +131,18 @@ proof fn replay_passes_over_repeats(
     replay_records_amendments(earliest, editions, a_others)
     replay_records_amendments(earliest, editions, b_others)
     if a_others.has(a_last) {
+      repeat_is_passed_over(earliest, editions, a)
       replay_passes_over_repeats(earliest, editions, a_others, b)
     } else if b_others.has(b_last) {
+      repeat_is_passed_over(earliest, editions, b)
       replay_passes_over_repeats(earliest, editions, a, b_others)
     } else {
+      prove a_last == b_last
       replay_passes_over_repeats(earliest, editions, a_others, b_others)
+      if replayed(earliest, editions, a_others) is some(one)
+          and replayed(earliest, editions, b_others) is some(other) {
+        history_affects_only_repeats(one, other, a_last)
+      }
     }
   }
 }

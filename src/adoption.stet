@@ -160,11 +160,6 @@ fn sections_in_force(versions: [Version]) -> List<Version> {
       if is_current(versions, at) and versions[at].clauses is not none { found.has(versions[at]) }
     }
 
-    invariant every kept in found {
-      kept.clauses is not none
-        and any at in 0..versions.size { versions[at] == kept and is_current(versions, at) }
-    }
-
     if seen.add(version.id) and version.clauses is not none { found.push(version) }
   }
 

@@ -19,9 +19,6 @@ proof fn later_additions_are_passed_over(
   claim identical(after.look_up(number, date), before.look_up(number, date))
 
   prove after.find(number, date) == before.find(number, date)
-  prove after.look_up(number, date).edition == before.look_up(number, date).edition
-  prove after.look_up(number, date).history == before.look_up(number, date).history
-  prove after.look_up(number, date).lapsed == before.look_up(number, date).lapsed
   prove after.look_up(number, date).moves == before.look_up(number, date).moves
 }
 
@@ -68,10 +65,6 @@ proof fn enacted_is_found(
   require is_replaced(before, after, repealed, enacted, day), 0 <= at < enacted.size, date >= day
   require enacted[at].clauses is not none
   claim after.find(enacted[at].number, date) == enacted[at]
-
-  position = before.versions.size + repealed.size + at
-  prove after.versions[position] == enacted[at]
-  prove is_current(after.versions, position)
 }
 
 proof fn only_enacted_is_in_force(
@@ -86,17 +79,6 @@ proof fn only_enacted_is_in_force(
   require is_replaced(before, after, repealed, enacted, day), date >= day
   claim if after.find(number, date) is some(found) and found.clauses is not none {
     enacted.has(found)
-  }
-
-  prove every version in after.versions { version.since <= date }
-
-  if after.find(number, date) is some(found) and found.clauses is not none {
-    prove any at, version in after.versions { version == found and is_current(after.versions, at) }
-    prove every at, was in before.versions {
-      if was.clauses is not none { not is_current(after.versions, at) }
-    } by {
-      cases is_current(before.versions, at)
-    }
   }
 }
 
@@ -113,14 +95,9 @@ proof fn other_numbers_are_kept(
   require enacted.all(version => version.number != number)
   claim after.find(number, date)?.id == before.find(number, date)?.id
 
-  prove every version in repealed {
-    if version.number == number { before.find(number, date)?.id == version.id }
-  }
-
   named = after.versions.last_where(version => version.since <= date and version.number == number)
   was_named =
     before.versions.last_where(version => version.since <= date and version.number == number)
   prove after.find(number, date)?.id == named?.id
   prove before.find(number, date)?.id == was_named?.id
-  prove named?.id == was_named?.id
 }

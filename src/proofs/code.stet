@@ -196,7 +196,6 @@ pub proof fn obstacle_is_found(
       and entry.amendment == amendment
       and entry.problem == problem
     prove sequence[0].effective <= amendment.effective
-    prove editions.has(sequence[0])
     prove code.look_up(number, date).edition.effective <= amendment.effective
     prove code.look_up(number, date).history.has(code.history[at])
   }

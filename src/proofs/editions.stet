@@ -12,10 +12,6 @@ proof fn sequence_is_strict(editions: [Edition]) {
   require is_valid_sequence(in_turn(editions))
   claim in_turn(editions).strictly_sorted((a, b) => a.effective < b.effective)
   claim every edition: Edition { in_turn(editions).has(edition) == editions.has(edition) }
-
-  sequence = in_turn(editions)
-  prove sequence.sorted((a, b) => a.effective < b.effective)
-  prove every at in 1..sequence.size { sequence[at - 1].effective < sequence[at].effective }
 }
 
 proof fn replay_records_editions(earliest: Adoption, editions: [Edition], ordered: [Amendment]) {
@@ -102,9 +98,6 @@ proof fn same_editions_are_adopted(a: [Edition], b: [Edition], day: Date, date: 
   require b.strictly_sorted((x, y) => x.effective < y.effective)
   require differ_only_after(a, b, day), date <= day
   claim a.first() == b.first() and adopted_by(a, date) == adopted_by(b, date)
-
-  prove a[0].effective <= day and b.has(a[0])
-  prove b[0].effective <= day and a.has(b[0])
 
   same_members_sorted(adopted_by(a, date), adopted_by(b, date), (x, y) => x.effective < y.effective)
 }

@@ -72,72 +72,23 @@ fn Code.adopt(edit self, edition: Edition) {
   outgoing = sections_in_force(@versions)
   repealed = outgoing.map(version => Version { ..version, since: edition.effective, clauses: none })
   incoming = sections_of(edition, @printed, position: @versions.size + repealed.size)
-
+  moves = moves_made(Adoption.of(edition), outgoing, incoming)
   prove every j in 0..incoming.size {
-    every i in 0..j { incoming[i].number != incoming[j].number }
+    every i in 0..j {
+      incoming[i].number != incoming[j].number and incoming[i].id != incoming[j].id
+    }
   }
 
-  prove every j in 0..incoming.size {
-    every i in 0..j { incoming[i].id != incoming[j].id }
-  }
-
-  spec enacted = incoming
-  spec ended = repealed
-  spec moves = moves_made(Adoption.of(edition), outgoing, incoming)
+  spec added = (repealed, incoming, moves)
   @adoptions.push(Adoption.of(edition))
-  @moves.append(moves_made(Adoption.of(edition), outgoing, incoming))
   @printed = Map.of(incoming, version => (version.number, version.id))
   @versions.append(repealed)
   @versions.append(incoming)
-  prove is_replaced(before, self, ended, enacted, edition.effective)
-  prove every number: Number {
-    every date: Date {
-      if date < edition.effective {
-        identical(@look_up(number, date), before.look_up(number, date))
-      }
-    }
-  } by {
-    later_additions_are_passed_over(
-      before,
-      self,
-      ended + enacted,
-      moves,
-      Adoption.of(edition),
-      number,
-      date,
-    )
-  }
+  @moves.append(moves)
 
-  prove every at, section in edition.sections {
-    every date: Date {
-      if date >= edition.effective { @find(section.number, date) == enacted[at] }
-    }
-  } by {
-    enacted_is_found(before, self, ended, enacted, edition.effective, at, date)
-  }
-
-  prove every at, section in edition.sections { @printed.get(section.number) == enacted[at].id }
-  prove every number: Number {
-    every date: Date {
-      if date >= edition.effective
-          and @find(number, date) is some(found)
-          and found.clauses is not none {
-        enacted.has(found)
-      }
-    }
-  } by {
-    only_enacted_is_in_force(before, self, ended, enacted, edition.effective, number, date)
-  }
-
-  prove every number: Number {
-    every date: Date {
-      if date >= edition.effective and enacted.all(version => version.number != number) {
-        @find(number, date)?.id == before.find(number, date)?.id
-      }
-    }
-  } by {
-    other_numbers_are_kept(before, self, ended, enacted, edition.effective, number, date)
-  }
+  proof earlier_dates_are_kept(before, self, added.0 + added.1, added.2, Adoption.of(edition))
+  proof later_dates_find_enacted(before, self, added.0, added.1, edition.effective)
+  prove every at, section in edition.sections { @printed.get(section.number) == added.1[at].id }
 }
 
 fn sections_in_force(versions: [Version]) -> List<Version> {

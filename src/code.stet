@@ -8,8 +8,7 @@ part adoption, meaning, proofs/adoption, proofs/code, proofs/editions, proofs/or
 import time { Date }
 import ./amendment { Amendment, Change, Clauses, Edit, NewClauses, NewNumber, Problem, Target }
 import ./edition {
-  Edition, Line, Number, Section, can_follow, in_sequence, is_valid_sequence, repeats_former,
-  repeats_number,
+  Edition, Line, Number, Section, in_sequence, is_valid_sequence, repeats_former, repeats_number,
 }
 import ./wording { Place, insert_clauses, is_missing, is_only_at, is_spliced, replace_target }
 
@@ -151,17 +150,11 @@ pub fn Code.new(editions: [Edition], amendments: [Amendment]) -> Code {
     // An amendment that's dated on an edition's first day applies to the new wording.
     if sequence.get(adopted) is some(edition)
         and (applied == ordered.size or edition.effective <= ordered[applied].effective) {
-      prove not repeats_number(edition.sections)
-      prove adopted == 0 or can_follow(edition, sequence[adopted - 1])
-      prove code.printed.is_empty() or not repeats_former(edition.sections)
-      prove every version in code.versions { version.since <= edition.effective }
       prove ends_with_edition(sequence[..adopted + 1], ordered[..applied])
-      prove sequence[..adopted + 1][..adopted] == sequence[..adopted]
       code.adopt(edition)
       adopted += 1
     } else {
       prove not ends_with_edition(sequence[..adopted], ordered[..applied + 1])
-      prove ordered[..applied + 1][..applied] == ordered[..applied]
       code.apply(ordered[applied], is_repeat: not seen.add(ordered[applied]))
       applied += 1
     }

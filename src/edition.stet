@@ -54,7 +54,7 @@ pub spec fn repeats_former(sections: [Section]) -> Bool {
   }
 }
 
-pub spec fn can_follow(edition: Edition, before: Edition) -> Bool {
+spec fn can_follow(edition: Edition, before: Edition) -> Bool {
   edition.effective != before.effective
     and not repeats_former(edition.sections)
     and every section in edition.sections {

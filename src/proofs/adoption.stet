@@ -1,25 +1,28 @@
 // Shows what a number finds once an edition has added its versions.
 part of code
 
-proof fn later_additions_are_passed_over(
+proof fn earlier_dates_are_kept(
   before: Code,
   after: Code,
   versions: [Version],
   moves: [Move],
   adoption: Adoption,
-  number: Number,
-  date: Date,
 ) {
-  require date < adoption.effective
   require after.earliest == before.earliest, after.adoptions == before.adoptions + [adoption]
   require identical(after.history, before.history)
   require after.versions == before.versions + versions, after.moves == before.moves + moves
   require every version in versions { version.since == adoption.effective }
   require every move in moves { move.edition == adoption }
-  claim identical(after.look_up(number, date), before.look_up(number, date))
-
-  prove after.find(number, date) == before.find(number, date)
-  prove after.look_up(number, date).moves == before.look_up(number, date).moves
+  claim every number: Number {
+    every date: Date {
+      if date < adoption.effective {
+        identical(after.look_up(number, date), before.look_up(number, date))
+      }
+    }
+  } by {
+    prove after.find(number, date) == before.find(number, date)
+    prove after.look_up(number, date).moves == before.look_up(number, date).moves
+  }
 }
 
 // Whether, on `day`, each section that was in force was repealed, and then others were enacted.
@@ -53,51 +56,42 @@ spec fn is_replaced(
     }
 }
 
-proof fn enacted_is_found(
+proof fn later_dates_find_enacted(
   before: Code,
   after: Code,
   repealed: [Version],
   enacted: [Version],
   day: Date,
-  at: Int,
-  date: Date,
 ) {
-  require is_replaced(before, after, repealed, enacted, day), 0 <= at < enacted.size, date >= day
-  require enacted[at].clauses is not none
-  claim after.find(enacted[at].number, date) == enacted[at]
-}
+  require is_replaced(before, after, repealed, enacted, day)
+  require every version in enacted { version.clauses is not none }
+  claim every version in enacted {
+    every date: Date {
+      if date >= day { after.find(version.number, date) == version }
+    }
+  }
 
-proof fn only_enacted_is_in_force(
-  before: Code,
-  after: Code,
-  repealed: [Version],
-  enacted: [Version],
-  day: Date,
-  number: Number,
-  date: Date,
-) {
-  require is_replaced(before, after, repealed, enacted, day), date >= day
-  claim if after.find(number, date) is some(found) and found.clauses is not none {
-    enacted.has(found)
+  claim every number: Number {
+    every date: Date {
+      if date >= day and after.find(number, date) is some(found) and found.clauses is not none {
+        enacted.has(found)
+      }
+    }
+  }
+
+  claim every number: Number {
+    every date: Date {
+      if date >= day and enacted.all(version => version.number != number) {
+        after.find(number, date)?.id == before.find(number, date)?.id
+      }
+    }
+  } by {
+    last_holder_is_found(before, number, date)
+    last_holder_is_found(after, number, date)
   }
 }
 
-proof fn other_numbers_are_kept(
-  before: Code,
-  after: Code,
-  repealed: [Version],
-  enacted: [Version],
-  day: Date,
-  number: Number,
-  date: Date,
-) {
-  require is_replaced(before, after, repealed, enacted, day), date >= day
-  require enacted.all(version => version.number != number)
-  claim after.find(number, date)?.id == before.find(number, date)?.id
-
-  named = after.versions.last_where(version => version.since <= date and version.number == number)
-  was_named =
-    before.versions.last_where(version => version.since <= date and version.number == number)
-  prove after.find(number, date)?.id == named?.id
-  prove before.find(number, date)?.id == was_named?.id
+proof fn last_holder_is_found(code: Code, number: Number, date: Date) {
+  claim code.find(number, date)?.id
+    == code.versions.last_where(version => version.since <= date and version.number == number)?.id
 }

@@ -1,6 +1,6 @@
 # The Wording in Force
 
-A UDP server that tells an inspector the building code text that governs a permit. It starts from a supplied edition, applies the city's amendments up to the permit's date, follows renumbered sections, and returns the wording with its history.
+A UDP server that tells an inspector the building code text that governs a permit. It starts from the edition in force on the permit's date, applies the city's amendments up to that date, follows renumbered sections, and returns the wording with its history.
 
     stet build
     tmp/main --listen 127.0.0.1:7400 --edition example/edition.json --amendments example/amendments.json
@@ -36,6 +36,49 @@ The first of those prints:
     2020-03-01 Ordinance 20-2: renumber 305.4 as 305.6
     2021-02-01 Ordinance 21-3: NOT APPLIED, as its target wording was missing: in 305.6, replace "12 inches" with "24 inches"
 
+## Adopting an edition
+Keep the old edition's file and the amendments, and add an `--edition` for the new one. Give each section that the publisher renumbered a `formerly`, as 305.5 has in example/edition-2024.json. Then restart:
+
+    tmp/main --listen 127.0.0.1:7400 --edition example/edition.json --edition example/edition-2024.json --amendments example/amendments.json
+
+The permit above gets the same reply as before, and `cite 305.4 2024-05-03` prints:
+
+    WORDING 305.4 2024-05-03
+    status: in-force
+    section: 305.5
+    number-reused: no
+    unapplied: 0
+    digest: c9a8a54374d6dca9
+    part: 1/1
+    clause-continues: no
+    exceptions-follow: no
+
+    Freezing.
+    Water and sewer pipe shall be buried at least 12 inches below grade.
+
+    Edition: Sample Plumbing Code 2024, in force from 2024-01-01
+    2019-07-01 Ordinance 19-14: LAPSED: in 305.4, replace "12 inches" with "18 inches"
+    2020-03-01 Ordinance 20-2: LAPSED: renumber 305.4 as 305.6
+    2023-01-01 Ordinance 23-9: LAPSED: in 305.6, insert 1 clause at the end
+    2024-01-01 Edition Sample Plumbing Code 2024: renumber 305.6 as 305.5
+
+The editions may be given in any order. The latest to have taken effect by the permit's date governs, and the history's first line names it. Before the earliest, the answer is `before-edition`, and names that one.
+
+**A new edition replaces the whole code, so every earlier amendment lapses,** including additions, repeals and renumberings. An amendment belongs to the edition that governs its effective date, so one dated on an edition's first day applies to the new wording. To keep the 18 inches, the city enacts them again, and this goes in the same file of amendments:
+
+    {
+      "ordinance": "23-40", "effective": "2024-01-01", "section": "305.5",
+      "change": {"action": "replace", "target": "12 inches", "wording": "18 inches"}
+    }
+
+`formerly` is the section's number as printed in the edition before, whatever the city did with that number. It's ignored in the earliest edition.
+- A section with `formerly` continues the section that it names.
+- One without continues the section printed under its own number in the edition before. If there was none, or another's `formerly` names that one, it's a new section.
+- A continued section takes the new edition's number and wording, even if the city had repealed it. Every other section that was in force is deleted, including any that the city added.
+- All this happens at once, so numbers may swap or shift along.
+
+The history runs through every edition up to the permit's date. An earlier edition's amendment is marked LAPSED if it was applied. If it failed, it's left out, though it's still logged at the start. An edition gets a line where it renumbers or deletes a section that was in force the day before.
+
 ## The protocol
 A request is one datagram, `CITE NUMBER YYYY-MM-DD`. For a later part, add the part's number and the answer's digest. Pad it with spaces to between 400 and 1,200 bytes, which keeps a forged request from drawing a much larger reply. The server keeps no sessions, so if no reply comes, ask again. Anyone who can reach it may ask, and replies aren't signed.
 
@@ -64,7 +107,7 @@ A reply is one datagram of UTF-8: a line that repeats the number and the date, a
 A datagram that's too long, or doesn't begin with `CITE `, gets no reply.
 
 ## The files
-Both are JSON, as in example/, and are read when the server starts. If either is invalid, it says why and exits with 2. A section's number is up to 32 ASCII characters with no spaces, and a clause is one line.
+They're JSON, as in example/, and are read when the server starts. If one is invalid, it says why and exits with 2. A section's number is up to 32 ASCII characters with no spaces, and a clause is one line.
 
 Amendments apply in order of their effective dates, and on one day in the file's order. Each has one of these changes:
 
@@ -78,11 +121,12 @@ Amendments apply in order of their effective dates, and on one day in the file's
 | `delete_section` | | Repeals the section |
 | `renumber` | `to` | Gives the section a number that isn't in use |
 
-A target has to appear exactly once in its section, within one clause, and as whole words, so "6 inches" isn't found in "16 inches". No spaces are added or removed for you: insert `" or copper"`, with its space. An amendment that can't be applied changes nothing. It's logged at the start, and marked NOT APPLIED in the history.
+A target has to appear exactly once in its section, within one clause, and as whole words, so "6 inches" isn't found in "16 inches". No spaces are added or removed for you: insert `" or copper"`, with its space. An amendment that can't be applied changes nothing. It's logged at the start, and marked NOT APPLIED in the history until the next edition.
 
 An amendment is a repeat if one earlier in the file has the same ordinance, effective date, section and change, whether or not that one was applied. A repeat is never applied. It's reported like any other that fails, and its reason, "it repeats an earlier amendment", comes before every other.
 
 ## Limits
+- **A section that's split is followed to only one of its pieces, and of sections that are merged only one is followed.** The other pieces are new sections, and the other merged ones are `deleted`.
 - **Each action concerns one section, and not its subsections.** To renumber or repeal 604.4 and 604.4.1, enter an amendment for each. If the second is left out, 604.4.1 stays as it was, with no warning.
 - **"210.8" matches in "210.8(A)",** though not in "210.8.1". So replacing it amends that cross-reference, and it's ambiguous in a section that has both "210.8" and "210.8(A)".
 - **A plain space between whole numbers parts them,** as it must in "NFPA 70 210.8". So an amendment to "500 mm" changes "1 500 mm", and one to 6" changes 5' 6".
@@ -91,24 +135,28 @@ An amendment is a repeat if one earlier in the file has the same ordinance, effe
 The proofs start from the files and the request as they were read, and cover the calls that return, so they don't rule out a panic or running out of memory. The numbers are those of the rules in NOTES.md.
 
 1. **Earlier dates.** Adding, changing or removing amendments that take effect after a permit's date, anywhere in the file, doesn't change one byte of a reply for that date, so long as the server accepts the file.
-2. **The wording.** What's found for a date is the edition with just the amendments in force applied, by date and then in the file's order.
+2. **The wording.** What's found for a date comes of taking just the editions and amendments that had taken effect, by date. On one day the edition comes first, and then the amendments in the file's order.
+   - The history's first line names the latest edition to have taken effect. If none has, it names the earliest, and just then the status is `before-edition`.
+   - Once an edition is adopted, each of its numbers finds that section as printed, and nothing else is in force. Each section continues the one that the rules for `formerly` say, or else is new.
+   - So a section that's given as in force is just as the governing edition prints it, unless one of that edition's own amendments was applied to it.
    - An amendment is applied unless it's a repeat, its section doesn't exist or is deleted, the number that it gives is in use, or its target doesn't match exactly once. Each kind does what the table above says, and changes no other wording and no other section.
    - A section that's in force is found by its own number, and by an old one until that's given to another section.
    - The answer begins with exactly that wording. The header has the section's number, and says whether it's in force or deleted.
    - A match is the target's exact text, and never begins or ends between two ASCII letters or digits. Text always matches if it has a space or the clause's end on each side, even with one of `.,;:` after it, unless that space follows a digit and has no ASCII letter next. The other edges of words, such as hyphens, signs, decimals, fractions and accents, are only tested.
-   - Files that could be read are refused just when the edition repeats a number, or an amendment is older than the edition.
-3. **Failed amendments.** One that can't be applied changes no section, and its line of the history is logged at the start. From its date on, every answer for its section or for a number that it mentions, old or new, gives its date and ordinance as NOT APPLIED with the right one of the six reasons, and counts it in `unapplied`. That it also shows under the other numbers of a section that was in its way is only tested.
+   - Files that could be read are refused just when two editions take effect on one day, an edition repeats a number, any but the earliest has a `formerly` that's repeated or isn't printed in the edition before, or an amendment is older than the earliest edition.
+3. **Failed amendments.** One that can't be applied changes no section, and its line of the history is logged at the start. From its date until the next edition, every answer for its section or for a number that it mentions, old or new, gives its date and ordinance as NOT APPLIED with the right one of the six reasons, and counts it in `unapplied`. That it also shows under the other numbers of a section that was in its way is only tested.
 4. **Parts.** They join into exactly the answer, each is sent whole, and each says how many there are. A part ends inside a clause only if the clause, with its line break, wouldn't fit in one. It says `clause-continues: yes` just when it stops short of a line break.
 5. **Exceptions.** A part says `exceptions-follow: no` just when none of the section's wording is still to come. Any other part says `yes` if the section has a clause with "except", "exempt" or "unless", and `maybe` if it hasn't.
 6. **Floods.** Handling a request sends at most one reply, to its sender, and nothing else sends any. No reply is over 1,200 bytes, or over three times the size of its request.
 7. **Repeats.** Entering an amendment again, anywhere later in the file, doesn't change which section a number finds on any date, or that section's wording or number.
+8. **Later editions.** Adding an edition that isn't the earliest doesn't change one byte of a reply for a date before it took effect, so long as the server accepts the files. Nor does the order in which the editions are given change any reply.
 
 These are only tested too:
 - reading the files and the requests, receiving on the socket, and that a reply does go out
-- the words of each reason and instruction, the history's lines for amendments that were applied, its order, and that it has nothing unrelated
+- the words of each reason and instruction, the history's lines for editions and for amendments that were applied or have lapsed, its order, and that it has nothing unrelated
 - `number-reused` and what the history says of a number's earlier sections
-- the statuses `no-such-section` and `before-edition`, and the errors
+- the status `no-such-section`, the errors, and the words of a refusal to start
 
-One test generates amendments of every kind, and compares the wording, the history and the header's first four fields with a plain model's. That an edited clause is still one line is checked at run time.
+One test generates editions and amendments of every kind, and compares the wording, the history and the header's first four fields with a plain model's. That an edited clause is still one line is checked at run time.
 
-A test runs the built server with 20,000 sections and 40,000 amendments. At that size it starts in about 3 seconds, takes about 120 MB, and answers in half a millisecond. The time to start grows with the square of the size.
+A test runs the built server with 20,000 sections and 40,000 amendments. At that size it starts in about 3 seconds, takes about 120 MB, and answers in half a millisecond. The time to start grows with the square of the size. The test also runs it with four editions of 5,000 sections and 8,000 amendments, which start in a tenth of a second.

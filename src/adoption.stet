@@ -3,6 +3,8 @@
 part of code
 
 fn Adoption.of(edition: Edition) -> Adoption {
+  claim result.title == edition.title and result.effective == edition.effective
+
   Adoption { title: edition.title, effective: edition.effective }
 }
 

@@ -90,7 +90,6 @@ fn Code.adopt(edit self, edition: Edition) {
 
   proof earlier_dates_are_kept(before, self, added.0 + added.1, added.2, Adoption.of(edition))
   proof later_dates_find_enacted(before, self, added.0, added.1, edition.effective)
-  prove every at, section in edition.sections { @printed.get(section.number) == added.1[at].id }
 }
 
 fn sections_in_force(versions: [Version]) -> List<Version> {

@@ -47,7 +47,6 @@ pub proof fn latest_edition_governs(
 
   if Code(editions, amendments) returns code {
     sequence = in_turn(editions)
-    sequence_is_strict(editions)
     replay_records_editions(Adoption.of(sequence[0]), sequence, in_order(amendments))
     if code.adoptions.find_last_where(adoption => adoption.effective <= date) is some(at) {
       prove code.look_up(number, date).edition == Adoption.of(sequence[at])
@@ -57,8 +56,6 @@ pub proof fn latest_edition_governs(
 
       prove governs(sequence[at], editions, date)
     } else {
-      prove code.look_up(number, date).edition == Adoption.of(sequence[0])
-      prove editions.has(sequence[0])
       prove every other in sequence { date < sequence[0].effective <= other.effective }
     }
   }

@@ -1,7 +1,7 @@
 # Notes
 
 ## Open questions
-There are none.
+- **Should `ALL` ever send more than three times the size of its request?** The ticket "Get a long answer with one request" asks for every part, but rule 6 forbids that for a long answer, since a request's sender can be forged. Rule 6 is kept, so `ALL` stops at 3,600 bytes at most, which is three full parts, and the handheld asks for the rest by number. To send more safely, the handheld would have to prove its address first, as by repeating a token from an earlier reply. Is that wanted?
 
 ## Rules that must always hold
 1. An amendment never affects a date before it took effect.
@@ -9,9 +9,10 @@ There are none.
 3. An amendment whose target wording is missing changes nothing, and I'm told about it for as long as its edition governs.
 4. The parts of a long answer join into exactly the full text, and no clause that fits in a part is cut.
 5. A partial reply always says when exceptions follow. A part never says that none follow while any of the section's wording is still to come.
-6. Nobody can use the server to flood someone else: a reply is never more than three times the size of its request.
+6. Nobody can use the server to flood someone else: a reply, counting all of its datagrams, is never more than three times the size of its request.
 7. Entering an amendment again, later in the file, never changes any section's wording or number, on any date.
 8. Adding a later edition never changes one byte of a reply for a date before it took effect.
+9. Each part that I get with `ALL` is byte for byte the one that I'd get by asking for it alone.
 
 ## Other rules
 - Today's number doesn't find a section for a permit from before the renumbering. If another section had that number on the permit's date, the inspector gets that one, with no warning.
@@ -33,3 +34,5 @@ There are none.
 - A section that the city had repealed gets no line in the history when an edition brings it back, even under another number. Its repeal is marked LAPSED, and so is the repeal of one that stays deleted.
 - A clause that's too long for a part is cut after a sentence or a semicolon if it can be, or else after a word, or else between characters.
 - A clause's line break is part of the wording. So a part that stops just short of the last one says `clause-continues: yes`, and not `exceptions-follow: no`.
+- `ALL` gets the answer's parts in order from the first, and stops before the first one that would break rule 6, even if a later one would fit.
+- `ALL` in a digest's place, as in `CITE 504.7 2021-05-03 2 ALL`, is `ERROR bad-request`, and not `ERROR changed`. A section may still be numbered ALL.

@@ -61,21 +61,23 @@ fn next_datagram(socket: net.Socket) -> tasks.Next<Datagram> {
 }
 
 fn handle_datagram(socket: net.Socket, code: Code, datagram: Datagram) {
-  // What's sent is the protocol's reply, once and to the sender, so its limit is on all that a
-  // request can draw.
-  claim Udp.reply.calls.size <= 1
+  // What's sent is the protocol's replies, once each, in order and to the sender, so its limit is
+  // on all that a request can draw.
   claim before Udp.reply(_, to, bytes) {
     identical(to, datagram.sender)
-      and protocol.reply_to(code, datagram.bytes) is some(text)
+      and protocol.replies_to(code, datagram.bytes).get(Udp.reply.calls.size) is some(text)
       and bytes == text.bytes
   }
 
-  claim before Udp.reply(_, _, bytes) { bytes.size <= 3 * datagram.bytes.size }
+  claim Udp.reply.calls.size == protocol.replies_to(code, datagram.bytes).size
+  claim before Udp.reply(_, _, bytes) {
+    Udp.reply.calls.sum(call => call.args.bytes.size) + bytes.size <= 3 * datagram.bytes.size
+  }
 
-  reply = protocol.reply_to(code, datagram.bytes) else return
-
-  // To the handheld, a reply that can't be sent is the same as one that's lost on the way.
-  _ = Udp.reply(socket, datagram.sender, reply)
+  for reply in protocol.replies_to(code, datagram.bytes) {
+    // To the handheld, a reply that can't be sent is the same as one that's lost on the way.
+    _ = Udp.reply(socket, datagram.sender, reply)
+  }
 }
 
 // Returns true if it was canceled, and false if the socket failed.

@@ -1,4 +1,4 @@
-// Turns a request's datagram into its reply's. README.md describes both.
+// Turns a request's datagram into the datagrams that reply to it. README.md describes both.
 part proofs/protocol
 
 import codec
@@ -104,15 +104,16 @@ fn render_part(request: Request, whole: Answer) -> Text {
 }
 
 // Only a request gets a reply. Two servers that replied to each other's errors would never stop.
-pub fn reply_to(code: Code, datagram: [u8]) -> Text? {
-  claim (result is not none) == datagram.starts_with("CITE ")
-  claim if result is some(reply) { reply.size <= 1200 and reply.size <= 3 * datagram.size }
+pub fn replies_to(code: Code, datagram: [u8]) -> List<Text> {
+  claim result.size == if datagram.starts_with("CITE ") { 1 } else { 0 }
+  claim every reply in result { reply.size <= 1200 }
+  claim result.sum(reply => reply.size) <= 3 * datagram.size
 
   // A valid request gets the part that it asked for, of the answer for its own number and date.
   claim if datagram.size >= 400
       and datagram.strip_prefix("CITE ") is some(rest)
       and parse_request(rest) is some(asked) {
-    result == render_part(asked, answer.assemble(code, asked.number, asked.date))
+    result == [render_part(asked, answer.assemble(code, asked.number, asked.date))]
   }
 
   // Any wording may be an exception, so a part denies them just when it leaves none to come.
@@ -123,14 +124,15 @@ pub fn reply_to(code: Code, datagram: [u8]) -> Text? {
     all = parts.split(whole.text)
     wording = answer.written(code.look_up(asked.number, asked.date).clauses())
     if asked.is_for_a_part_of(whole) {
-      result is some(reply)
-        and reply.ends_with("exceptions-follow: no\n\n{all[asked.part - 1]}")
+      every reply in result {
+        reply.ends_with("exceptions-follow: no\n\n{all[asked.part - 1]}")
           == (all[..asked.part].join("").size >= wording.size)
+      }
     }
   }
 
-  arguments = try datagram.strip_prefix(request_prefix)
-  if datagram.size < min_request_size { return "ERROR pad {min_request_size}\n" }
-  request = parse_request(arguments) else return "ERROR bad-request\n"
-  render_part(request, answer.assemble(code, request.number, request.date))
+  arguments = datagram.strip_prefix(request_prefix) else return []
+  if datagram.size < min_request_size { return ["ERROR pad {min_request_size}\n"] }
+  request = parse_request(arguments) else return ["ERROR bad-request\n"]
+  [render_part(request, answer.assemble(code, request.number, request.date))]
 }

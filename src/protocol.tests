@@ -101,8 +101,8 @@ test "the warning goes by the amended wording, and not by the history" {
 test "a request that's too short is told to pad, in no more than three times its size" {
   code = code_of([("1", "Scope.")], [])
   request = each("CITE ", "CITE 1 2020-01-01".pad_end(399))
-  reply = try reply_to(code, request)
-  expect reply == "ERROR pad 400\n" and reply.size <= 3 * request.size
+  replies = replies_to(code, request)
+  expect replies == ["ERROR pad 400\n"] and replies[0].size <= 3 * request.size
 }
 
 test "the longest number and a full part fit in a datagram" {
@@ -113,7 +113,7 @@ test "the longest number and a full part fit in a datagram" {
 
 test "any request gets a reply" (arguments: List<u8>) {
   datagram = concat(["CITE ", arguments, " ".repeat(min_request_size)])
-  expect reply_to(code_of([("1", "Scope.")], []), datagram) is not none
+  expect replies_to(code_of([("1", "Scope.")], []), datagram).size == 1
 }
 
 test "the header gives the section's status on the date" {

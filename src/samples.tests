@@ -51,7 +51,9 @@ pub fn adding(text: Str) -> Change { :add_section(Clauses { clauses: lines(text)
 pub fn renumbering(to: Str) -> Change { :renumber(NewNumber { to: Number(to) }) }
 
 pub fn ask(code: Code, arguments: Str) -> Text {
-  protocol.reply_to(code, "CITE {arguments}".pad_end(400)) else panic("a request gets a reply")
+  replies = protocol.replies_to(code, "CITE {arguments}".pad_end(400))
+  [reply] = replies[..] else panic("a request gets one reply")
+  reply
 }
 
 // Fetches every part of an answer, as a handheld would.

@@ -14,7 +14,7 @@ pub proof fn later_amendments_change_no_reply(
   require datagram.strip_prefix("CITE ") is some(rest) and parse_request(rest) == asked
   require in_force(a, asked.date) == in_force(b, asked.date)
   claim if Code(editions, a) returns one and Code(editions, b) returns other {
-    reply_to(one, datagram) == reply_to(other, datagram)
+    replies_to(one, datagram) == replies_to(other, datagram)
   }
 
   later_amendments_change_no_finding(editions, a, b, asked.number, asked.date)
@@ -33,7 +33,7 @@ pub proof fn later_editions_change_no_reply(
   require datagram.strip_prefix("CITE ") is some(rest) and parse_request(rest) == asked
   require differ_only_after(a, b, day), asked.date <= day
   claim if Code(a, amendments) returns one and Code(b, amendments) returns other {
-    reply_to(one, datagram) == reply_to(other, datagram)
+    replies_to(one, datagram) == replies_to(other, datagram)
   }
 
   later_editions_change_no_finding(a, b, day, amendments, asked.number, asked.date)

@@ -395,6 +395,79 @@ test "handhelds that ask at once each get their own part" {
   })
 }
 
+const example_2018: Str = embed "../example/edition.json"
+const example_2024: Str = embed "../example/edition-2024.json"
+const example_amendments: Str = embed "../example/amendments.json"
+
+// Pads a request and sends it. Returns every datagram that comes back before a long silence.
+fn datagrams_for(request: Str, size: Size = 1200, from: Str = "handheld") -> List<Text> {
+  var datagrams = List<Text>(), reply = write_bytes(from, request.pad_end(size), 1m)
+  while not reply.bytes().is_empty() {
+    datagrams.push(reply.bytes().utf8_lossy())
+    reply = write_bytes(from, "", 1m)
+  }
+
+  datagrams
+}
+
+test "one request for ALL gets both parts, just as they come when they're asked for alone" {
+  editions: List<Str> = each([example_2018], [example_2018, example_2024])
+  with_editions(editions, example_amendments, () => {
+    both = datagrams_for("CITE 504.7 2021-05-03 ALL")
+    expect both.map(reply => reply.size) == [940, 374]
+    expect both.map(reply => field(reply, "part")) == ["1/2", "2/2"]
+    expect both.map(reply => field(reply, "exceptions-follow")) == ["yes", "no"]
+    expect both.all(reply => reply.starts_with("WORDING 504.7 2021-05-03\n"))
+    expect both.all(reply => field(reply, "digest") == "ec41cb212c1f7888")
+
+    expect datagrams_for("CITE 504.7 2021-05-03") == both[..1]
+    expect datagrams_for("CITE 504.7 2021-05-03 2 ec41cb212c1f7888") == both[1..]
+  })
+}
+
+test "ALL gets one datagram for an answer of one part, whatever its status" {
+  (request, size, status) = each(
+    ("CITE 305.4 2021-05-03", 546, "in-force"),
+    ("CITE 999 2021-05-03", 232, "no-such-section"),
+    ("CITE 305.4 2017-12-31", 235, "before-edition"),
+  )
+  with_server(example_2018, example_amendments, () => {
+    replies = datagrams_for("{request} ALL", 400)
+    expect replies.map(reply => (reply.size, field(reply, "status"))) == [(size, status)]
+    expect replies == datagrams_for(request, 400)
+  })
+}
+
+test "ALL gets the answer of the edition that governs" {
+  with_editions([example_2018, example_2024], example_amendments, () => {
+    replies = datagrams_for("CITE 504.7 2024-05-03 ALL")
+    expect replies.map(reply => (reply.size, field(reply, "part"))) == [(379, "1/1")]
+  })
+}
+
+test "a request for ALL that's malformed or too short gets one error" {
+  with_server(example_2018, example_amendments, () => {
+    for ending in ["all", "ALL ALL", "ALL ec41cb212c1f7888", "2 ec41cb212c1f7888 ALL"] {
+      expect datagrams_for("CITE 504.7 2021-05-03 {ending}") == ["ERROR bad-request\n"]
+    }
+
+    expect datagrams_for("CITE 504.7 2021-05-03 ALL", 399) == ["ERROR pad 400\n"]
+  })
+}
+
+test "handhelds that ask for ALL at once each get what their own padding allows" {
+  with_server(example_2018, example_amendments, () => {
+    both = datagrams_for("CITE 504.7 2021-05-03 ALL")  // Their 1,314 bytes are three times 438.
+    sizes = [400, 1200, 437, 438]
+    replies = simulate(only: [], () => tasks.map_index(sizes.size, i => {
+      udp_connect_to("handheld-{i}", 8090)
+      datagrams_for("CITE 504.7 2021-05-03 ALL", sizes[i], from: "handheld-{i}")
+    }))
+
+    expect replies == [both[..1], both, both[..1], both]
+  })
+}
+
 test "a part can be fetched after a restart, unless the answer has changed" {
   with_server(long_edition(), scenario: () => {
     request = "CITE 305.4 2020-01-01 2 {field(send("CITE 305.4 2020-01-01"), "digest")}"

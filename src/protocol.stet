@@ -16,14 +16,22 @@ import ./parts
 pub const max_datagram_size = 1200  // This crosses nearly any network in one piece.
 
 // A sender's address can be forged, so a server that gave long replies to short requests could be
-// used to flood someone else. As in QUIC, a request is padded to a third of the largest reply.
+// used to flood someone else. As in QUIC, a request draws at most three times its own size, so it's
+// padded to a third of the largest datagram.
+const max_amplification = 3
 pub const min_request_size = 400
 
 const request_prefix = "CITE "
 
 // A later part is asked for with the answer's digest. If the server has been restarted with other
 // files meanwhile, that keeps the parts of two different answers from being joined.
-data Request { number: Number, date: Date, part: Int = 1, digest: Text? = none }
+data Request {
+  number: Number,
+  date: Date,
+  part: Int = 1,
+  digest: Text? = none,
+  wants_all: Bool = false,  // whether the parts after the first are wanted too
+}
 
 fn parse_request(arguments: [u8]) -> Request? {
   words = (try arguments.utf8()).words().list()
@@ -31,6 +39,8 @@ fn parse_request(arguments: [u8]) -> Request? {
   request = Request { number: try Number.of(number), date: try Date.parse(date) }
   match words[2..] {
     [] => request
+    ["ALL"] => Request { ..request, wants_all: true }
+    [_, "ALL"] => none
     [part, digest] => Request { ..request, part: try part.parse_digits(10), digest }
     else => none
   }
@@ -52,6 +62,27 @@ fn exceptions_follow(whole: Answer, part_end: Int) -> Str {
 spec fn Request.is_for_a_part_of(self, whole: Answer) -> Bool {
   1 <= @part <= parts.split(whole.text).size
     and (@digest is none or @digest == digest_of(whole.text))
+}
+
+// `bodies` is the answer's text in parts. `at` counts them from 0.
+fn part_datagram(request: Request, whole: Answer, digest: Str, bodies: [Str], at: Size) -> Text {
+  require at < bodies.size
+
+  body = bodies[at]
+  end = bodies[..at + 1].sum(sent => sent.size)
+  """
+    WORDING {request.number} {request.date}
+    status: {whole.status.label}
+    section: {whole.section}
+    number-reused: {yes_or_no(whole.is_reused)}
+    unapplied: {whole.unapplied}
+    digest: {digest}
+    part: {at + 1}/{bodies.size}
+    clause-continues: {yes_or_no(not body.ends_with("\n"))}
+    exceptions-follow: {exceptions_follow(whole, end)}
+
+    {body}
+    """
 }
 
 fn render_part(request: Request, whole: Answer) -> Text {
@@ -86,33 +117,44 @@ fn render_part(request: Request, whole: Answer) -> Text {
   if request.digest is some(expected) and expected != digest { return "ERROR changed {asked}\n" }
 
   bodies = parts.split(whole.text)
-  body = bodies.get(request.part - 1) else return "ERROR no-such-part {asked}\n"
-  end = bodies[..request.part].sum(sent => sent.size)
-  """
-    WORDING {asked}
-    status: {whole.status.label}
-    section: {whole.section}
-    number-reused: {yes_or_no(whole.is_reused)}
-    unapplied: {whole.unapplied}
-    digest: {digest}
-    part: {request.part}/{bodies.size}
-    clause-continues: {yes_or_no(not body.ends_with("\n"))}
-    exceptions-follow: {exceptions_follow(whole, end)}
+  if not (1 <= request.part <= bodies.size) { return "ERROR no-such-part {asked}\n" }
+  part_datagram(request, whole, digest, bodies, request.part - 1)
+}
 
-    {body}
-    """
+// Returns as many of an answer's first parts as fit in `allowance` bytes between them.
+fn render_leading_parts(request: Request, whole: Answer, allowance: Int) -> List<Text> {
+  digest = digest_of(whole.text)
+  bodies = parts.split(whole.text)
+  var replies = List<Text>(), left = allowance
+  for at in 0..bodies.size {
+    reply = part_datagram(request, whole, digest, bodies, at)
+    if reply.size > left { break }
+    left -= reply.size
+    replies.push(reply)
+  }
+
+  replies
 }
 
 // Only a request gets a reply. Two servers that replied to each other's errors would never stop.
 pub fn replies_to(code: Code, datagram: [u8]) -> List<Text> {
-  claim result.size == if datagram.starts_with("CITE ") { 1 } else { 0 }
+  claim result.is_empty() == not datagram.starts_with("CITE ")
   claim every reply in result { reply.size <= 1200 }
   claim result.sum(reply => reply.size) <= 3 * datagram.size
 
-  // A valid request gets the part that it asked for, of the answer for its own number and date.
+  // Only a valid request for all of an answer gets more than one datagram.
+  claim if result.size > 1 {
+    datagram.size >= 400
+      and datagram.strip_prefix("CITE ") is some(rest)
+      and parse_request(rest) is some(asked)
+      and asked.wants_all
+  }
+
+  // A valid request for one part gets that part, of the answer for its own number and date.
   claim if datagram.size >= 400
       and datagram.strip_prefix("CITE ") is some(rest)
-      and parse_request(rest) is some(asked) {
+      and parse_request(rest) is some(asked)
+      and not asked.wants_all {
     result == [render_part(asked, answer.assemble(code, asked.number, asked.date))]
   }
 
@@ -124,9 +166,9 @@ pub fn replies_to(code: Code, datagram: [u8]) -> List<Text> {
     all = parts.split(whole.text)
     wording = answer.written(code.look_up(asked.number, asked.date).clauses())
     if asked.is_for_a_part_of(whole) {
-      every reply in result {
-        reply.ends_with("exceptions-follow: no\n\n{all[asked.part - 1]}")
-          == (all[..asked.part].join("").size >= wording.size)
+      every at, reply in result {
+        reply.ends_with("exceptions-follow: no\n\n{all[asked.part + at - 1]}")
+          == (all[..asked.part + at].join("").size >= wording.size)
       }
     }
   }
@@ -134,5 +176,7 @@ pub fn replies_to(code: Code, datagram: [u8]) -> List<Text> {
   arguments = datagram.strip_prefix(request_prefix) else return []
   if datagram.size < min_request_size { return ["ERROR pad {min_request_size}\n"] }
   request = parse_request(arguments) else return ["ERROR bad-request\n"]
-  [render_part(request, answer.assemble(code, request.number, request.date))]
+  assembled = answer.assemble(code, request.number, request.date)
+  if not request.wants_all { return [render_part(request, assembled)] }
+  render_leading_parts(request, assembled, max_amplification * datagram.size)
 }

@@ -1,5 +1,7 @@
 import ./amendment { Amendment, Edit, Target }
-import ./samples { adding, amend, ask, body, code_of, fetch_parts, field, renumbering, replacing }
+import ./samples {
+  adding, amend, ask, body, code_of, edition_for, fetch_parts, field, renumbering, replacing,
+}
 
 test "the replies' bodies join into the text, and say when they end inside a clause" {
   text = "Scope.\n{"Pipe shall be sleeved. ".repeat(40)}\nTest it.\n"
@@ -114,6 +116,72 @@ test "the longest number and a full part fit in a datagram" {
 test "any request gets a reply" (arguments: List<u8>) {
   datagram = concat(["CITE ", arguments, " ".repeat(min_request_size)])
   expect replies_to(code_of([("1", "Scope.")], []), datagram).size == 1
+}
+
+fn ask_for_all(code: Code, number_and_date: Str, size: Size = 1200) -> List<Text> {
+  replies_to(code, "CITE {number_and_date} ALL".pad_end(size))
+}
+
+fn total_size(replies: [Text]) -> Int { replies.sum(reply => reply.size) }
+
+fn code_2018_with(clauses: Str) -> Code { Code([edition_for(2018, [("1", "", clauses)])], []) }
+
+test "ALL gets the parts in order, each with its own header" {
+  code = code_2018_with(["a", "b", "c"].map(letter => letter.repeat(500)).join("\n"))
+  replies = ask_for_all(code, "1 2020-01-01")
+  expect replies.map(reply => reply.size) == [663, 663, 706]
+  expect replies.all(reply => field(reply, "digest") == "83693967096e530b")
+  expect replies.map(reply => field(reply, "exceptions-follow")) == ["maybe", "maybe", "no"]
+  expect replies == fetch_parts(code, "1 2020-01-01")
+}
+
+test "with ALL, a part still says that its clause continues and that exceptions follow" {
+  replies = ask_for_all(code_2018_with("{"a".repeat(900)}\nException: Sheds."), "1 2020-01-01")
+  expect replies.map(reply => reply.size) == [961, 324]
+  expect replies.map(reply => field(reply, "clause-continues")) == ["yes", "no"]
+  expect replies.map(reply => field(reply, "exceptions-follow")) == ["yes", "no"]
+}
+
+test "ALL gets a part that brings the total to just three times the request, and no more" {
+  code = code_2018_with("a".repeat(902) + "\nException: Sheds.")
+  alone = fetch_parts(code, "1 2020-01-01")
+  expect alone.size == 2 and total_size(alone) == 3 * 429
+  expect ask_for_all(code, "1 2020-01-01", 429) == alone
+  expect ask_for_all(code, "1 2020-01-01", 428) == alone[..1]
+}
+
+test "ALL doesn't skip a part to send a shorter one" {
+  code = code_2018_with("a".repeat(1600))
+  alone = fetch_parts(code, "1 2020-01-01")
+  expect alone.size == 3 and alone[0].size + alone[2].size <= 3 * 400
+  expect ask_for_all(code, "1 2020-01-01", 400) == alone[..1]
+}
+
+test "the largest request for ALL gets three full parts, even with the longest number" {
+  number = "9".repeat(32)
+  replies = ask_for_all(code_of([(number, "a".repeat(50_000))], []), "{number} 2020-01-01")
+  expect replies.map(reply => field(reply, "part")) == ["1/63", "2/63", "3/63"]
+}
+
+type ClauseSize = Int where 1 <= it <= 1000
+type RequestSize = Int where 400 <= it <= 1200
+
+test "ALL gets as many of the parts that come one by one as its size allows" (
+  sizes: List<ClauseSize>,
+  request_size: RequestSize,
+) {
+  code = code_2018_with(sizes.map(size => "a".repeat(size)).join("\n"))
+  var expected = fetch_parts(code, "1 2020-01-01")
+  while total_size(expected) > 3 * request_size { expected.pop() }
+  expect not expected.is_empty() and ask_for_all(code, "1 2020-01-01", request_size) == expected
+}
+
+test "ALL can't stand for a part or a digest, but it can be a section's number" {
+  code = code_of([("ALL", "Scope.")], [])
+  expect ask(code, "ALL 2020-01-01 {each("ALL 1", "1 ALL", "2 ALL", "All", "ALL.")}")
+    == "ERROR bad-request\n"
+  expect field(ask(code, "ALL 2020-01-01"), "status") == "in-force"
+  expect ask(code, "ALL 2020-01-01 ALL") == ask(code, "ALL 2020-01-01")
 }
 
 test "the header gives the section's status on the date" {

@@ -44,8 +44,8 @@ fn Reply.field(self, name: Str) -> Text {
   (@header.cut_text("\n{name}: ").1 else panic("no {name} in {@header}")).cut('\n').0
 }
 
-fn send(socket: net.Socket, request: Str) {
-  if Udp.write(socket, "CITE {request}".pad_end(400)) is not :sent { panic("couldn't send") }
+fn send(socket: net.Socket, request: Str, size: Size = 400) {
+  if Udp.write(socket, "CITE {request}".pad_end(size)) is not :sent { panic("couldn't send") }
 }
 
 fn receive(socket: net.Socket) -> Reply {
@@ -95,6 +95,21 @@ fn check_long_section(port: net.Port) {
   }
 
   if text != "{wording}\nEdition: Big, in force from 2018-01-01\n" { panic("the parts don't join") }
+}
+
+// The long section has over 150 parts, and a request for all of them mustn't draw a flood.
+fn check_all_of_long_section(port: net.Port) {
+  socket = connect(port)
+  for (size, count) in [(400, 1), (800, 2), (1200, 3)] {
+    send(socket, "long 2020-01-01 ALL", size)
+    replies = List.filled_by(count, _ => receive(socket))
+
+    // If ALL drew any more, they'd arrive in place of these.
+    for at, reply in replies {
+      send(socket, "long 2020-01-01 {at + 1} {reply.field("digest")}")
+      if receive(socket) != reply { panic("ALL in {size} bytes got the wrong parts") }
+    }
+  }
 }
 
 const edition_years = [2015, 2018, 2021, 2024]
@@ -161,6 +176,7 @@ fn main() {
   with_server(port, ["edition.json"], () => {
     check_many_handhelds(port)
     check_long_section(port)
+    check_all_of_long_section(port)
   })
 
   write_editions()

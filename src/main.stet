@@ -74,7 +74,13 @@ fn handle_datagram(socket: net.Socket, code: Code, datagram: Datagram) {
     Udp.reply.calls.sum(call => call.args.bytes.size) + bytes.size <= 3 * datagram.bytes.size
   }
 
-  for reply in protocol.replies_to(code, datagram.bytes) {
+  replies = protocol.replies_to(code, datagram.bytes)
+  for at, reply in replies {
+    invariant Udp.reply.calls.sum(call => call.args.bytes.size)
+      == replies[..at].sum(sent => sent.size)
+
+    prove replies[..at + 1].sum(sent => sent.size) <= replies.sum(sent => sent.size)
+
     // To the handheld, a reply that can't be sent is the same as one that's lost on the way.
     _ = Udp.reply(socket, datagram.sender, reply)
   }

@@ -121,8 +121,32 @@ fn render_part(request: Request, whole: Answer) -> Text {
   part_datagram(request, whole, digest, bodies, request.part - 1)
 }
 
+// The request that asks for just one part of the same answer.
+spec fn Request.for_part(self, part: Int, whole: Answer) -> Request {
+  Request { number: @number, date: @date, part, digest: digest_of(whole.text) }
+}
+
 // Returns as many of an answer's first parts as fit in `allowance` bytes between them.
-fn render_leading_parts(request: Request, whole: Answer, allowance: Int) -> List<Text> {
+fn render_leading_parts(request: Request, whole: Answer, allowance: Size) -> List<Text> {
+  spec all = parts.split(whole.text)
+  spec total = result.sum(reply => reply.size)
+  claim result.size <= all.size and total <= allowance
+  claim every reply in result { reply.size <= 1200 }
+  claim if allowance >= 1200 and not whole.text.is_empty() { not result.is_empty() }
+  claim every at, reply in result {
+    if render_part(request.for_part(at + 1, whole), whole) returns alone { reply == alone }
+  }
+
+  claim if result.size < all.size
+      and render_part(request.for_part(result.size + 1, whole), whole) returns next {
+    total + next.size > allowance
+  }
+
+  claim every at, reply in result {
+    reply.ends_with("exceptions-follow: no\n\n{all[at]}")
+      == (all[..at + 1].join("").size >= whole.wording_size)
+  }
+
   digest = digest_of(whole.text)
   bodies = parts.split(whole.text)
   var replies = List<Text>(), left = allowance
@@ -156,6 +180,24 @@ pub fn replies_to(code: Code, datagram: [u8]) -> List<Text> {
       and parse_request(rest) is some(asked)
       and not asked.wants_all {
     result == [render_part(asked, answer.assemble(code, asked.number, asked.date))]
+  }
+
+  // A request for all of them gets them in order from the first, each as it would come alone. None
+  // is held back unless it would take the total over the limit.
+  claim if datagram.size >= 400
+      and datagram.strip_prefix("CITE ") is some(rest)
+      and parse_request(rest) is some(asked)
+      and asked.wants_all {
+    whole = answer.assemble(code, asked.number, asked.date)
+    count = parts.split(whole.text).size
+    result.size <= count
+      and every at, reply in result {
+        if render_part(asked.for_part(at + 1, whole), whole) returns alone { reply == alone }
+      }
+      and if result.size < count
+          and render_part(asked.for_part(result.size + 1, whole), whole) returns next {
+            result.sum(reply => reply.size) + next.size > 3 * datagram.size
+          }
   }
 
   // Any wording may be an exception, so a part denies them just when it leaves none to come.

@@ -39,6 +39,24 @@ pub proof fn later_editions_change_no_reply(
   later_editions_change_no_finding(a, b, day, amendments, asked.number, asked.date)
 }
 
+// Each part that comes with ALL is byte for byte the one that comes when it's asked for alone.
+pub proof fn all_sends_each_part_as_it_comes_alone(
+  code: Code,
+  for_all: [u8],
+  asked: Request,
+  for_one: [u8],
+  at: Size,
+) {
+  require for_all.size >= 400, for_one.size >= 400, asked.wants_all
+  require for_all.strip_prefix("CITE ") is some(rest) and parse_request(rest) == asked
+  claim if answer.assemble(code, asked.number, asked.date) returns whole
+      and for_one.strip_prefix("CITE ") is some(rest)
+      and parse_request(rest) == asked.for_part(at + 1, whole)
+      and replies_to(code, for_all).get(at) is some(reply) {
+    replies_to(code, for_one) == [reply]
+  }
+}
+
 // An amendment in the file that can't be applied, as when its target wording is missing, is
 // reported in every answer for a number that it mentions from its date until the next edition,
 // whatever is passed after it.

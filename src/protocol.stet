@@ -190,14 +190,15 @@ pub fn replies_to(code: Code, datagram: [u8]) -> List<Text> {
       and asked.wants_all {
     whole = answer.assemble(code, asked.number, asked.date)
     count = parts.split(whole.text).size
-    result.size <= count
-      and every at, reply in result {
-        if render_part(asked.for_part(at + 1, whole), whole) returns alone { reply == alone }
-      }
-      and if result.size < count
-          and render_part(asked.for_part(result.size + 1, whole), whole) returns next {
-            result.sum(reply => reply.size) + next.size > 3 * datagram.size
-          }
+    are_as_alone = every at, reply in result {
+      if render_part(asked.for_part(at + 1, whole), whole) returns alone { reply == alone }
+    }
+
+    leaves_no_room = if render_part(asked.for_part(result.size + 1, whole), whole) returns next {
+      result.sum(reply => reply.size) + next.size > 3 * datagram.size
+    }
+
+    are_as_alone and (result.size == count or (result.size < count and leaves_no_room))
   }
 
   // Any wording may be an exception, so a part denies them just when it leaves none to come.

@@ -55,8 +55,6 @@ pub proof fn latest_edition_governs(
       }
 
       prove governs(sequence[at], editions, date)
-    } else {
-      prove every other in sequence { date < sequence[0].effective <= other.effective }
     }
   }
 }

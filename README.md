@@ -36,6 +36,20 @@ The first of those prints:
     2020-03-01 Ordinance 20-2: renumber 305.4 as 305.6
     2021-02-01 Ordinance 21-3: NOT APPLIED, as its target wording was missing: in 305.6, replace "12 inches" with "24 inches"
 
+## Getting a long answer with one request
+End a request with `ALL`, and the server sends the answer's parts one after another, in order from the first. Each is a datagram of its own, and is just what you'd get by asking for that part alone. With the server above, this prints both parts of 504.7:
+
+    cite_all() (
+      exec 3<>/dev/udp/127.0.0.1/7400
+      printf '%-1200s' "CITE $* ALL" | dd obs=1200 status=none >&3
+      timeout 2 cat <&3
+    )
+    cite_all 504.7 2021-05-03
+
+**Pad it to the full 1,200 bytes, and check `part` for any that didn't come.** So that a forged request can't flood someone else, the server stops before the first part that would take the total, with headers, over three times the request's size. A request of 1,200 bytes always has room for three parts, and one of 400 for one. The two parts of 504.7 come to 1,314 bytes, so they need a request of at least 438.
+
+Nothing is sent a second time. Ask for each part that was lost or held back by its number and the digest, which needn't wait for one another. Asking for `ALL` again starts from the first part.
+
 ## Adopting an edition
 Keep the old edition's file and the amendments, and add an `--edition` for the new one. Give each section that the publisher renumbered a `formerly`, as 305.5 has in example/edition-2024.json. Then restart:
 
@@ -80,9 +94,9 @@ The editions may be given in any order. The latest to have taken effect by the p
 The history runs through every edition up to the permit's date. An earlier edition's amendment is marked LAPSED if it was applied. If it failed, it's left out, though it's still logged at the start. An edition gets a line where it renumbers or deletes a section that was in force the day before.
 
 ## The protocol
-A request is one datagram, `CITE NUMBER YYYY-MM-DD`. For a later part, add the part's number and the answer's digest. Pad it with spaces to between 400 and 1,200 bytes, which keeps a forged request from drawing a much larger reply. The server keeps no sessions, so if no reply comes, ask again. Anyone who can reach it may ask, and replies aren't signed.
+A request is one datagram, `CITE NUMBER YYYY-MM-DD`. For a later part, add the part's number and the answer's digest. For as many parts as may be sent at once, add just `ALL`, in capitals. Pad it with spaces to between 400 and 1,200 bytes, which keeps a forged request from drawing a much larger reply. The server keeps no sessions, so if no reply comes, ask again. Anyone who can reach it may ask, and replies aren't signed.
 
-A reply is one datagram of UTF-8: a line that repeats the number and the date, a header, a blank line, and up to 800 bytes of the answer. The parts join, with nothing between them, into the answer, which is the wording with a clause on each line, a blank line, and the history.
+A reply is one datagram, or with `ALL` one for each part that's sent. Each is UTF-8: a line that repeats the number and the date, a header, a blank line, and up to 800 bytes of the answer. The parts join, with nothing between them, into the answer, which is the wording with a clause on each line, a blank line, and the history.
 
 | Header | Meaning |
 |-|-|
@@ -100,11 +114,11 @@ A reply is one datagram of UTF-8: a line that repeats the number and the date, a
 | Error | Meaning |
 |-|-|
 | `ERROR pad 400` | The request was too short. |
-| `ERROR bad-request` | It couldn't be read. |
+| `ERROR bad-request` | It couldn't be read, as when `ALL` isn't the only word after the date. |
 | `ERROR no-such-part NUMBER DATE` | The answer has no such part. |
 | `ERROR changed NUMBER DATE` | The answer no longer has that digest, so start again from its first part. |
 
-A datagram that's too long, or doesn't begin with `CITE `, gets no reply.
+An error is always one datagram. A datagram that's too long, or doesn't begin with `CITE `, gets no reply.
 
 ## The files
 They're JSON, as in example/, and are read when the server starts. If one is invalid, it says why and exits with 2. A section's number is up to 32 ASCII characters with no spaces, and a clause is one line.
@@ -126,6 +140,7 @@ A target has to appear exactly once in its section, within one clause, and as wh
 An amendment is a repeat if one earlier in the file has the same ordinance, effective date, section and change, whether or not that one was applied. A repeat is never applied. It's reported like any other that fails, and its reason, "it repeats an earlier amendment", comes before every other.
 
 ## Limits
+- **`ALL` draws at most 3,600 bytes,** so an answer of more than three parts may still take further requests.
 - **A section that's split is followed to only one of its pieces, and of sections that are merged only one is followed.** The other pieces are new sections, and the other merged ones are `deleted`.
 - **Each action concerns one section, and not its subsections.** To renumber or repeal 604.4 and 604.4.1, enter an amendment for each. If the second is left out, 604.4.1 stays as it was, with no warning.
 - **"210.8" matches in "210.8(A)",** though not in "210.8.1". So replacing it amends that cross-reference, and it's ambiguous in a section that has both "210.8" and "210.8(A)".
@@ -147,9 +162,10 @@ The proofs start from the files and the request as they were read, and cover the
 3. **Failed amendments.** One that can't be applied changes no section, and its line of the history is logged at the start. From its date until the next edition, every answer for its section or for a number that it mentions, old or new, gives its date and ordinance as NOT APPLIED with the right one of the six reasons, and counts it in `unapplied`. That it also shows under the other numbers of a section that was in its way is only tested.
 4. **Parts.** They join into exactly the answer, each is sent whole, and each says how many there are. A part ends inside a clause only if the clause, with its line break, wouldn't fit in one. It says `clause-continues: yes` just when it stops short of a line break.
 5. **Exceptions.** A part says `exceptions-follow: no` just when none of the section's wording is still to come. Any other part says `yes` if the section has a clause with "except", "exempt" or "unless", and `maybe` if it hasn't.
-6. **Floods.** Handling a request sends at most one reply, to its sender, and nothing else sends any. No reply is over 1,200 bytes, or over three times the size of its request.
+6. **Floods.** Handling a request sends datagrams only to its sender, and nothing else sends any. None is over 1,200 bytes, and together they're never over three times the size of the request. Only a valid request for `ALL` draws more than one.
 7. **Repeats.** Entering an amendment again, anywhere later in the file, doesn't change which section a number finds on any date, or that section's wording or number.
 8. **Later editions.** Adding an edition that isn't the earliest doesn't change one byte of a reply for a date before it took effect, so long as the server accepts the files. Nor does the order in which the editions are given change any reply.
+9. **`ALL`.** It gets the parts in order from the first, once each, and each is byte for byte the one that's sent for its number and the digest. The first is always sent, and the rest stop only at the answer's end, or where the next would break the limit on floods.
 
 These are only tested too:
 - reading the files and the requests, receiving on the socket, and that a reply does go out

@@ -147,31 +147,39 @@ An amendment is a repeat if one earlier in the file has the same ordinance, effe
 - **A plain space between whole numbers parts them,** as it must in "NFPA 70 210.8". So an amendment to "500 mm" changes "1 500 mm", and one to 6" changes 5' 6".
 
 ## What's proved
-The proofs start from the files and the request as they were read, and cover the calls that return, so they don't rule out a panic or running out of memory. The numbers are those of the rules in NOTES.md.
+The proofs start from the files and one request, as they were read. They don't rule out a panic or running out of memory. What they leave to tests is listed after the rules, which are numbered as in NOTES.md.
 
 1. **Earlier dates.** Adding, changing or removing amendments that take effect after a permit's date, anywhere in the file, doesn't change one byte of a reply for that date, so long as the server accepts the file.
-2. **The wording.** What's found for a date comes of taking just the editions and amendments that had taken effect, by date. On one day the edition comes first, and then the amendments in the file's order.
-   - The history's first line names the latest edition to have taken effect. If none has, it names the earliest, and just then the status is `before-edition`.
+2. **The wording.** The wording for a date is built from just the editions and amendments that had taken effect, in order of date. On one day the edition comes first, and then the amendments in the file's order.
+   - The history's first line names the latest edition to have taken effect. If none has, it names the earliest, and the status is `before-edition`. No other answer has that status.
    - Once an edition is adopted, each of its numbers finds that section as printed, and nothing else is in force. Each section continues the one that the rules for `formerly` say, or else is new.
    - So a section that's given as in force is just as the governing edition prints it, unless one of that edition's own amendments was applied to it.
    - An amendment is applied unless it's a repeat, its section doesn't exist or is deleted, the number that it gives is in use, or its target doesn't match exactly once. Each kind does what the table above says, and changes no other wording and no other section.
    - A section that's in force is found by its own number, and by an old one until that's given to another section.
    - The answer begins with exactly that wording. The header has the section's number, and says whether it's in force or deleted.
-   - A match is the target's exact text, and never begins or ends between two ASCII letters or digits. Text always matches if it has a space or the clause's end on each side, even with one of `.,;:` after it, unless that space follows a digit and has no ASCII letter next. The other edges of words, such as hyphens, signs, decimals, fractions and accents, are only tested.
+   - A match is the target's exact text, and never begins or ends between two ASCII letters or digits.
+   - A target always matches where it has a space, or the clause's start or end, on each side. One of `.,;:` may follow it. A space after a digit counts only if an ASCII letter comes next, since it could be inside a number such as 1 1/2.
+   - It isn't proved that a target matches only whole words and numbers. Hyphens, signs, decimals, fractions, ranges and accents are only tested, and some ranges go wrong: `6"` matches in `6"–12"` (see REVIEWS.md).
    - Files that could be read are refused just when two editions take effect on one day, an edition repeats a number, any but the earliest has a `formerly` that's repeated or isn't printed in the edition before, or an amendment is older than the earliest edition.
-3. **Failed amendments.** One that can't be applied changes no section, and its line of the history is logged at the start. From its date until the next edition, every answer for its section or for a number that it mentions, old or new, gives its date and ordinance as NOT APPLIED with the right one of the six reasons, and counts it in `unapplied`. That it also shows under the other numbers of a section that was in its way is only tested.
-4. **Parts.** They join into exactly the answer, each is sent whole, and each says how many there are. A part ends inside a clause only if the clause, with its line break, wouldn't fit in one. It says `clause-continues: yes` just when it stops short of a line break.
+3. **Failed amendments.** One that can't be applied changes no section, and is logged at the start.
+   - From its date until the next edition, it's in every answer for a number that it mentions. The history gives its date and ordinance as NOT APPLIED, with the right reason, and `unapplied` counts it.
+   - It's also shown under its section's other numbers, old or new. That isn't proved of `add_section`, and a repeated one can be missed there (see REVIEWS.md).
+4. **Parts.** They join into exactly the answer, each is sent whole, and each says how many there are. A part ends inside a clause only if the clause, with its line break, wouldn't fit in one. It says `clause-continues: yes` just when it ends in the middle of a line, whether of the wording or the history.
 5. **Exceptions.** A part says `exceptions-follow: no` just when none of the section's wording is still to come. Any other part says `yes` if the section has a clause with "except", "exempt" or "unless", and `maybe` if it hasn't.
 6. **Floods.** Handling a request sends datagrams only to its sender, and nothing else sends any. None is over 1,200 bytes, and together they're never over three times the size of the request. Only a valid request for `ALL` draws more than one.
 7. **Repeats.** Entering an amendment again, anywhere later in the file, doesn't change which section a number finds on any date, or that section's wording or number.
 8. **Later editions.** Adding an edition that isn't the earliest doesn't change one byte of a reply for a date before it took effect, so long as the server accepts the files. Nor does the order in which the editions are given change any reply.
 9. **`ALL`.** It gets the parts in order from the first, once each, and each is byte for byte the one that's sent for its number and the digest. The first is always sent, and the rest stop only at the answer's end, or where the next would break the limit on floods.
 
-These are only tested too:
-- reading the files and the requests, receiving on the socket, and that a reply does go out
+These are only tested:
+- reading the files and the requests, including the word `ALL`
+- that the server answers from the files that it read, that it handles each request just once, as the limit on floods needs, and that a reply does go out
+- the digest and `ERROR changed`, which keep the parts of two different answers from being joined after a restart
+- that a part has room for 800 bytes
+- that a failed amendment is shown under the other numbers of a section that was in its way
 - the words of each reason and instruction, the history's lines for editions and for amendments that were applied or have lapsed, its order, and that it has nothing unrelated
 - `number-reused` and what the history says of a number's earlier sections
-- the status `no-such-section`, the errors, and the words of a refusal to start
+- the status `no-such-section`, the other errors, and the words of a refusal to start
 
 One test generates editions and amendments of every kind, and compares the wording, the history and the header's first four fields with a plain model's. That an edited clause is still one line is checked at run time.
 

@@ -42,3 +42,50 @@ README.md or NOTES.md already gives these:
 - **A section that an edition merges into another is `deleted`,** with nothing to say where its rule went.
 - **A target can match in a longer reference or number.** `210.8` changes `210.8(A)`, and `500 mm` changes `1 500 mm`.
 - **`ALL` can stop before an exception.** Of five parts, with "This section shall not apply to sheds." in the last, it sent three, each with `exceptions-follow: maybe`. NOTES.md has the open question.
+
+## 2027-01-09, a second review, of commit 94645a7
+I looked where the review above didn't, and found two more bugs. Both are in how a target matches, and I saw both in the built server. The program is unchanged, so the two above are still open.
+
+### What I tried
+- About 75 more targets, in ratios, hyphenated words, voltages and text with invisible characters. I also cut 121 ratios at every character.
+- About 30 odd files: a field that belongs to another action, nulls, empty lists, other forms of date, a byte order mark, and other encodings. Each invalid one was refused.
+- Files reached through a link or a pipe, one overwritten while the server ran, and one edition given under two names.
+- A log that wasn't read for 7 seconds. It lost none of 10,000 failures.
+- A second server on the same port, which was refused. Also IPv6, empty and oversized datagrams, extreme dates and part numbers, and a stop while busy.
+- A section of 1,500 clauses with 500 amendments, and one renumbered 9,999 times. Their 295 and 622 parts joined to match their digests. Memory didn't grow over 100,000 requests.
+- The gaps in README.md and NOTES.md that the review above doesn't list.
+
+### Bugs
+The edition, the ordinance and the dates are as in the review above.
+
+**3. A target matches part of a ratio that has a typeset fraction, so the wrong wording is given with no warning.**
+- Input: section 1 is `Slope the roof at least 2½:12.` An amendment replaces `12` with `10`.
+- Right answer: the wording is unchanged, and the amendment is logged and shown as NOT APPLIED, as its target wording was missing. NOTES.md says that a target can't be part of a ratio, whether that's typed or typeset. That's what happens with `2 1/2:12`.
+- What it did: `Slope the roof at least 2½:10.`, with `in-force`, `unapplied: 0` and nothing logged.
+- The same goes for `2½` in that clause, `12` in `¼:12` or `¹/₄:12`, and `1` in `1:½` or `1:.5`. Of the 121 ratios, 65 could be cut: just those with a typeset fraction beside the colon, or a point straight after it.
+- It also blocks a good amendment. With the clauses `Slope the roof at least ½:12.` and `Lap each seam by ½ inch.`, replacing `½` with `¾` should change the second, as it does when they're typed `1/2`. It's NOT APPLIED, as its target "appeared more than once".
+
+**4. A target matches part of a hyphenated word that has a point or a sign before a hyphen.** This is like bug 1, but these aren't ranges, so mending that may not mend this.
+- Input: section 1 is `Use 1/2-in.-thick board.` An amendment replaces `1/2-in.` with `5/8-in.`
+- Right answer: NOT APPLIED and logged, as its target wording was missing. NOTES.md says that a target can't be part of a hyphenated word. That's what happens to `1/2-inch` in `1/2-inch-thick`.
+- What it did: `Use 5/8-in.-thick board.`, with `in-force`, `unapplied: 0` and nothing logged.
+- The same goes for either half of `100%-rated` or `4"-diameter`, and for `listed` in `U.S.-listed`.
+- It also blocks a good amendment. With a second clause, `Leave a 1/2-in. gap.`, replacing `1/2-in.` with `1/4-in.` should change that one. It's NOT APPLIED, as its target "appeared more than once".
+
+### For the owner to decide
+I saw each of these. None is clearly against the rules, but each could hurt a user.
+
+These are new:
+- **Should a failed amendment follow a number that's given out later?** An ordinance amends "7", and then renumbers 1 as 7, in that order in the file. The first fails, as there's no such section yet, and is logged. Asking for 7 shows it. Asking for 1, the number in the printed book, gives the same section, unamended, with `unapplied: 0` and no such line.
+- **Is a voltage such as `480Y/277` one number?** Replacing `277 volts` with `240 volts` gives `480Y/240 volts`, with no warning, though `240 volts` isn't found in `120/240 volts`.
+- **Should invisible characters part words?** With a zero-width space (U+200B) after its "un", as pasted text may have, "ungrounded" matches `grounded`, and is changed. Likewise `1/2 inch` matches in `1  1/2 inch`, with two spaces.
+- **Should a stray space make an amendment a new one?** If the second copy's ordinance is `"19-1 "`, it isn't a repeat. I got "Use steel or copper or copper pipe.", with `unapplied: 0`.
+- **Should an empty list be refused?** `replace_section` with `"clauses": []` leaves the section `in-force` with no wording, and an edition with `"sections": []` deletes the whole code. Nothing is logged.
+- **Should the check on a file's keys be possible to turn off?** A `delete_section` with a `target` is refused, but the refusal suggests setting `STET_UNKNOWN_KEYS=warn`. With that, the server logs a warning, and repeals the whole section where the clerk meant to delete a few words.
+
+README.md or NOTES.md already gives these:
+- **The same change under a section's old and new numbers is applied twice.** That too gave "or copper or copper", with nothing logged.
+- **A section that an edition splits can lose its exception.** After 1 is split into 1.1 and an exception in 1.2, asking for 1 gives 1.1, with `exceptions-follow: no` and no mention of 1.2.
+- **A repeal that's marked LAPSED can read as if the section were back.** If the next edition drops the section too, it's `deleted`, and the only line about it is "LAPSED: delete section 1". If the edition brings it back as 5, no line explains the new number.
+- **A section whose last clause is deleted is still `in-force`,** with no wording.
+- **Starting slows with size.** Twelve editions of 20,000 sections, and then 5,000 added sections, took 17 seconds.

@@ -399,6 +399,30 @@ const example_2018: Str = embed "../example/edition.json"
 const example_2024: Str = embed "../example/edition-2024.json"
 const example_amendments: Str = embed "../example/amendments.json"
 
+test "the server doesn't start with a second file of amendments, a second address or a stray file" {
+  editions = [example_2018, example_2024]
+  with_editions(editions, example_amendments, () => {
+    reply = send("CITE 305.4 2021-05-03")
+    expect reply.contains("at least 18 inches") and field(reply, "digest") == "9a79d7e51a0fa063"
+  })
+
+  (extra, complaint) = each(
+    ("--amendments none.json", "--amendments was given twice"),
+    ("--amendments=none.json", "--amendments was given twice"),
+    ("--amendments amendments.json", "--amendments was given twice"),
+    ("--listen 127.0.0.1:8091", "--listen was given twice"),
+    ("--listen 127.0.0.1:8090", "--listen was given twice"),
+    ("none.json", "doesn't take any operands"),
+  )
+  line = each("{arguments_for(editions)} {extra}", "{extra} {arguments_for(editions)}")
+  files = files_of(editions, example_amendments) + [("none.json", "[]".bytes)]
+  scenarios.run(main, autostart: false, files: files, () => {
+    ended = run_command(line)
+    expect ended.exit_code == 2 and ended.stderr.contains(complaint)
+    expect not ended.stdout.contains("listening")
+  })
+}
+
 // Pads a request and sends it. Returns every datagram that comes back before a long silence.
 fn datagrams_for(request: Str, size: Size = 1200, from: Str = "handheld") -> List<Text> {
   var datagrams = List<Text>(), reply = write_bytes(from, request.pad_end(size), 1m)

@@ -13,6 +13,7 @@
 7. Entering an amendment again, later in the file, never changes any section's wording or number, on any date.
 8. Adding a later edition never changes one byte of a reply for a date before it took effect.
 9. Each part that I get with `ALL` is byte for byte the one that I'd get by asking for it alone.
+10. The server never starts while ignoring a file that I gave it.
 
 ## Other rules
 - Today's number doesn't find a section for a permit from before the renumbering. If another section had that number on the permit's date, the inspector gets that one, with no warning.

@@ -123,6 +123,8 @@ An error is always one datagram. A datagram that's too long, or doesn't begin wi
 ## The files
 They're JSON, as in example/, and are read when the server starts. If one is invalid, it says why and exits with 2. A section's number is up to 32 ASCII characters with no spaces, and a clause is one line.
 
+All the amendments go in one file, whichever edition they belong to. Only `--edition` may be repeated: if `--amendments` or `--listen` is given more than once, the server names that option and exits with 2.
+
 Amendments apply in order of their effective dates, and on one day in the file's order. Each has one of these changes:
 
 | `action` | Other fields | What it does |
@@ -173,6 +175,7 @@ The proofs start from the files and one request, as they were read. They don't r
 
 These are only tested:
 - reading the files and the requests, including the word `ALL`
+- reading the command line, and so that no file is ignored (rule 10)
 - that the server answers from the files that it read, that it handles each request just once, as the limit on floods needs, and that a reply does go out
 - the digest and `ERROR changed`, which keep the parts of two different answers from being joined after a restart
 - that a part has room for 800 bytes

@@ -98,7 +98,8 @@ fn serve(socket: net.Socket, code: Code) -> Bool {
 
 // The exit code is 2 for a bad option or file, and 1 for any other failure.
 fn main() -> u8 {
-  options = cli.read<Options>("wording") catch e { return cli.report(e) }
+  // A repeat would otherwise replace the first, and a whole file of amendments would be ignored.
+  options = cli.read<Options>("wording", reject_repeats: true) catch e { return cli.report(e) }
   code = load_code(options) catch e { return io.report(2, "wording: {e}") }
 
   _serving = serving.begin()

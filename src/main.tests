@@ -1,4 +1,5 @@
 // These tests run the real main on a simulated network and clock.
+import json
 import tasks
 import server/scenarios { checkpoint, run_command, send_sigterm, udp_connect_to, write_bytes }
 import ./samples { body, field }
@@ -178,6 +179,37 @@ test "amendments that differ in any field both apply" {
   with_server(steel_edition, "[{copper_insertion}, {copper_insertion.replace(from, to)}]", () => {
     reply = send("CITE 605.3 2020-01-01")
     expect field(reply, "unapplied") == "0" and body(reply).starts_with("{wording}\n\n")
+  })
+}
+
+test "an amendment to a piece of a range, a hyphenated word or a ratio is reported as missing" {
+  (clause, targets): (Str, List<Str>) = each(
+    (`Space straps 6"–12" apart.`, [`6"`, "6", `12"`]),
+    (`Space straps 6"-12" apart.`, [`6"`]),
+    ("The fee is $50–$100.", ["$50", "$100", "100"]),
+    ("Space straps 6 in.–12 in. apart.", ["6 in."]),
+    (`Leave 6'-8" of headroom.`, ["6'"]),
+    ("See 210.8(A)–(C).", ["210.8(A)"]),
+    ("Use 1/2-in.-thick board.", ["1/2-in.", "1/2-in", "thick"]),
+    ("Use a 100%-rated breaker.", ["100%", "rated"]),
+    ("Use a U.S.-listed valve.", ["listed"]),
+    ("Slope the roof at least 2½:12.", ["12", "2½"]),
+    ("Slope it at least ¹/₄:12.", ["12"]),
+    ("Cut the bank at 1:.5 or less.", ["1"]),
+    (`Slope the drain 1/4":12".`, [`1/4"`, `12"`]),
+  )
+  target = each(targets)
+  edition = steel_edition.replace(`"Use steel pipe."`, json.encode(Text(clause)))
+  amendment = """
+    \{"ordinance": "19-1", "effective": "2019-01-01", "section": "605.3",
+     "change": \{"action": "replace", "target": {json.encode(Text(target))}, "wording": "X"}}
+    """
+  with_server(edition, "[{amendment}]", () => {
+    warning = "2019-01-01 Ordinance 19-1: NOT APPLIED, as its target wording was missing: "
+      + "in 605.3, replace \"{target}\" with \"X\""
+    reply = send("CITE 605.3 2020-01-01")
+    expect body(reply) == "{clause}\n\nEdition: Code, in force from 2018-01-01\n{warning}\n"
+    expect field(reply, "unapplied") == "1" and scenarios.Checkpoint {}.was_logged(warning)
   })
 }
 

@@ -108,6 +108,32 @@ test "part of a number doesn't make a real match ambiguous" {
   expect replace_target(["from -40°F to 40°F"], "40°F", "50°F") == ["from -40°F to 50°F"]
 }
 
+test "nor does a piece of a range, a hyphenated word or a ratio" {
+  (first, second, target): (Line, Line, Line) = each(
+    ("Bends shall be 45°–90°.", "Offsets shall be 45°.", "45°"),
+    ("Use 1/2-in.-thick board.", "Leave a 1/2-in. gap.", "1/2-in."),
+    ("Slope the roof at least ½:12.", "Lap each seam by ½ inch.", "½"),
+  )
+  expect replace_target([first, second], target, "X") == [first, Line(second.replace(target, "X"))]
+}
+
+test "a whole range, hyphenated word or ratio is a match, and so is what a mark doesn't join" {
+  (clause, target): (Line, Line) = each(
+    (`Space straps 6"–12" apart.`, `6"–12"`),
+    ("Use 1/2-in.-thick board.", "1/2-in.-thick"),
+    ("Slope the roof at least 2½:12.", "2½:12"),
+    ("Use pipe—steel or iron—here.", "steel"),
+    ("Use pipe--steel or iron--here.", "steel"),
+    ("Use one- and two-family rules.", "one"),
+    ("It is rated (-40°F) for cold.", "-40°F"),
+    ("Space straps 6 – 12 inches apart.", "12 inches"),
+    ("Exception:Sheds.", "Sheds"),
+    ("Hold it to ±5 psi.", "5 psi"),
+    ("Supply 480Y/277 volts.", "277 volts"),
+  )
+  expect replace_target([clause], target, "X") == [Line(clause.replace(target, "X"))]
+}
+
 test "wording that's there twice is ambiguous, even if the two overlap" {
   expect replace_target(["Steel pipe", "Copper pipe"], "pipe", "x") fails :target_ambiguous
   expect replace_target(["no no no"], "no no", "x") fails :target_ambiguous

@@ -229,3 +229,96 @@ test "a quantity can be quoted whole, and no piece of it can, however it's print
     expect replace_target([clause], Line("{whole[cut..]}{after}"), "x") fails :target_missing
   }
 }
+
+// What may stand on either side of some marks.
+table Side | text: Str  | is_numeral: Bool {
+  letter   | "x"        | false
+  accented | "e\u{301}" | false
+  greek    | "Ω"        | false
+  digit    | "7"        | true
+  fraction | "½"        | true
+  lowered  | "₄"        | true
+  roman    | "Ⅳ"        | true
+}
+
+table Sign    | mark: Str {
+  point       | "."
+  comma       | ","
+  slash       | "/"
+  foot        | "'"
+  inch        | "\""
+  prime       | "\u{2033}"
+  degree      | "°"
+  percent     | "%"
+  dollar      | "$"
+  plus_minus  | "±"
+  open        | "("
+  close       | ")"
+  closing     | "”"
+  caret       | "^"
+  underscore  | "_"
+  soft_hyphen | "\u{ad}"
+}
+
+type Mark = sign(Sign) | dash(Dash) | colon | space(Space?) | em_dash | two_hyphens
+type Marks = List<Mark> where it.size <= 2
+
+fn Mark.printed(self) -> Str {
+  match self {
+    :sign(sign) => sign.mark
+    :dash(dash) => dash.mark
+    :colon => ":"
+    :space(space) => space?.mark else " "
+    :em_dash => "—"
+    :two_hyphens => "--"
+  }
+}
+
+// The rule, as README.md gives it.
+fn are_joined(left: Side, marks: [Mark], right: Side) -> Bool {
+  for at, mark in marks {
+    if mark is :space(_) | :em_dash | :two_hyphens { return false }
+    if mark == :dash(:hyphen) and marks.get(at + 1) == mark { return false }
+  }
+
+  marks.any(mark => mark is :dash(_))
+    or (marks.has(:colon) and left.is_numeral and right.is_numeral)
+}
+
+fn can_quote(clause: Str, target: Str) -> Bool {
+  _ = replace_target([Line(clause)], Line(target), "X") catch :target_missing { return false }
+  true
+}
+
+fn expect_joined_by_rule(left: Side, marks: [Mark], right: Side) {
+  between = marks.map(mark => mark.printed())
+  (head, tail) = ("Use {left.text}", "{right.text} here.")
+  clause = "{head}{between.join("")}{tail}"
+  expect can_quote(clause, "{left.text}{between.join("")}{right.text}")
+
+  if are_joined(left, marks, right) {
+    for cut in 0..=marks.size {
+      expect not can_quote(clause, head + between[..cut].join(""))
+      expect not can_quote(clause, between[cut..].join("") + tail)
+    }
+  } else if marks.size > 1 and not marks.has(:sign(:soft_hyphen)) {
+    // One mark may join for another reason, as in 1,500, and a number has its own sign and point.
+    expect can_quote(clause, head)
+    if not (right.is_numeral and marks.last() is some(:dash(_) | :two_hyphens | :sign(:point))) {
+      expect can_quote(clause, tail)
+    }
+  }
+}
+
+test "a target stops among or beside marks just when they don't join, whatever they are" (
+  before: Marks,
+  after: Marks,
+) {
+  for middle in Dash.all.map(dash => Mark.dash(dash)) + [:colon, :em_dash, :sign(:point)] {
+    for left in Side.all {
+      for right in Side.all {
+        expect_joined_by_rule(left, before + [middle] + after, right)
+      }
+    }
+  }
+}

@@ -14,6 +14,7 @@
 8. Adding a later edition never changes one byte of a reply for a date before it took effect.
 9. Each part that I get with `ALL` is byte for byte the one that I'd get by asking for it alone.
 10. The server never starts while ignoring a file that I gave it.
+11. An amendment never changes just a piece of a range, a ratio or a hyphenated word, as README.md's rule for marks that join has them.
 
 ## Other rules
 - Today's number doesn't find a section for a permit from before the renumbering. If another section had that number on the permit's date, the inspector gets that one, with no warning.
@@ -25,9 +26,10 @@
 - A deleted section's number is free to use again. A section that's added under it is a new one.
 - A clause that an amendment leaves blank is dropped. A section that loses all its clauses that way is still in force, with no wording.
 - Section numbers and targets are compared exactly, including their case.
-- A target can't be part of a hyphenated word, a decimal, a fraction, a range (6–12), a ratio (1:12) or a number in thousands, whether that's typed (1 1/2) or typeset (1 ½). A number such as .5 begins at its point, and -40 at its sign.
+- A target can't be part of a decimal, a fraction or a number in thousands, whether that's typed (1 1/2) or typeset (1 ½). A number such as .5 begins at its point, and -40 at its sign.
 - "210.8" matches in "210.8(A)", and a plain space between whole numbers parts them.
-- A soft hyphen doesn't divide a word or hide an exception, but a target has to quote it.
+- A soft hyphen doesn't divide a word or a run of marks, or hide an exception, but a target has to quote it. Other invisible characters part words.
+- For marks that join, a typeset Roman numeral (Ⅳ) is a numeral, and a typed one (IV) is letters. Only `:` is a colon, and only two typed hyphens are `--`.
 - The server refuses to start if two editions take effect on one day, an edition uses a number twice, or an amendment takes effect before the earliest edition does.
 - It also refuses if a `formerly` isn't a number printed in the edition before, or two sections of an edition have the same one. In the earliest edition, `formerly` may be any text, and may repeat.
 - An edition never continues a section that the city added. If it prints one under the same number, the city's is deleted, and the number is reused.

@@ -139,12 +139,19 @@ Amendments apply in order of their effective dates, and on one day in the file's
 
 A target has to appear exactly once in its section, within one clause, and as whole words, so "6 inches" isn't found in "16 inches". No spaces are added or removed for you: insert `" or copper"`, with its space. An amendment that can't be applied changes nothing. It's logged at the start, and marked NOT APPLIED in the history until the next edition.
 
+A target can't be a piece of a range, a ratio or a hyphenated word, so quote all of `6"–12"`, `2½:12` or `1/2-in.-thick`. Take the punctuation and signs that stand between two letters or numerals, with no space of any kind among them. A numeral may be typed or typeset.
+- They join the two if they include a hyphen or an en dash. A typeset or no-break hyphen, a figure dash and a minus sign count too.
+- They also join two numerals if they include a colon.
+- A target can't begin or end among or beside marks that join. Such a piece is no match, so it doesn't count as a second appearance either.
+- For this rule, an em dash or `--` counts as a space.
+
 An amendment is a repeat if one earlier in the file has the same ordinance, effective date, section and change, whether or not that one was applied. A repeat is never applied. It's reported like any other that fails, and its reason, "it repeats an earlier amendment", comes before every other.
 
 ## Limits
 - **`ALL` draws at most 3,600 bytes,** so an answer of more than three parts may still take further requests.
 - **A section that's split is followed to only one of its pieces, and of sections that are merged only one is followed.** The other pieces are new sections, and the other merged ones are `deleted`.
 - **Each action concerns one section, and not its subsections.** To renumber or repeal 604.4 and 604.4.1, enter an amendment for each. If the second is left out, 604.4.1 stays as it was, with no warning.
+- **`6 – 12`, `±5` and `480Y/277` aren't joined,** so an amendment to `12`, `5` or `277` changes them, with no warning. Nor is a target kept from stopping at marks elsewhere in a joined word: `U` matches in `U.S.-listed`, and `6"–12` in `6"–12"`.
 - **"210.8" matches in "210.8(A)",** though not in "210.8.1". So replacing it amends that cross-reference, and it's ambiguous in a section that has both "210.8" and "210.8(A)".
 - **A plain space between whole numbers parts them,** as it must in "NFPA 70 210.8". So an amendment to "500 mm" changes "1 500 mm", and one to 6" changes 5' 6".
 
@@ -161,7 +168,7 @@ The proofs start from the files and one request, as they were read. They don't r
    - The answer begins with exactly that wording. The header has the section's number, and says whether it's in force or deleted.
    - A match is the target's exact text, and never begins or ends between two ASCII letters or digits.
    - A target always matches where it has a space, or the clause's start or end, on each side. One of `.,;:` may follow it. A space after a digit counts only if an ASCII letter comes next, since it could be inside a number such as 1 1/2.
-   - It isn't proved that a target matches only whole words and numbers. Hyphens, signs, decimals, fractions, ranges and accents are only tested, and some ranges go wrong: `6"` matches in `6"–12"` (see REVIEWS.md).
+   - It isn't proved that a target matches only whole words and numbers. Signs, decimals, fractions and accents are only tested, and so are ranges, ratios and hyphenated words (rule 11).
    - Files that could be read are refused just when two editions take effect on one day, an edition repeats a number, any but the earliest has a `formerly` that's repeated or isn't printed in the edition before, or an amendment is older than the earliest edition.
 3. **Failed amendments.** One that can't be applied changes no section, and is logged at the start.
    - From its date until the next edition, it's in every answer for a number that it mentions. The history gives its date and ordinance as NOT APPLIED, with the right reason, and `unapplied` counts it.
@@ -184,6 +191,6 @@ These are only tested:
 - `number-reused` and what the history says of a number's earlier sections
 - the status `no-such-section`, the other errors, and the words of a refusal to start
 
-One test generates editions and amendments of every kind, and compares the wording, the history and the header's first four fields with a plain model's. That an edited clause is still one line is checked at run time.
+One test generates editions and amendments of every kind, and compares the wording, the history and the header's first four fields with a plain model's. Another generates the marks between two letters or numerals, and tries a target at each place among them. That an edited clause is still one line is checked at run time.
 
 A test runs the built server with 20,000 sections and 40,000 amendments. At that size it starts in about 3 seconds, takes about 120 MB, and answers in half a millisecond. The time to start grows with the square of the size. The test also runs it with four editions of 5,000 sections and 8,000 amendments, which start in a tenth of a second.

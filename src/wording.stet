@@ -13,10 +13,10 @@ spec fn Place.is_before(self, clause: Int, start: Int) -> Bool {
 // A fraction such as ½ counts, and so do the raised and lowered digits of ¹/₂.
 fn is_numeral(c: Char) -> Bool { unicode.is_digit(c) or unicode.category(c) is :other_number }
 
-// A combining accent counts too, and so does a soft hyphen.
-fn is_word_char(c: Char) -> Bool {
-  unicode.is_letter(c) or is_numeral(c) or unicode.category(c) is :nonspacing_mark or c == '\u{ad}'
-}
+// A combining accent or a soft hyphen.
+fn takes_no_room(c: Char) -> Bool { unicode.category(c) is :nonspacing_mark or c == '\u{ad}' }
+
+fn is_word_char(c: Char) -> Bool { unicode.is_letter(c) or is_numeral(c) or takes_no_room(c) }
 
 // Typeset text has several forms of each mark. An em dash isn't one, since it only parts words.
 fn plain_form(mark: Char) -> Char {
@@ -73,6 +73,27 @@ fn last_char(text: Str) -> Char? {
   rest.next_back()
 }
 
+// Punctuation or a sign, with any accents and soft hyphens among them. An em dash is like a space.
+fn is_mark(c: Char) -> Bool {
+  (unicode.is_punctuation_or_symbol(c) and c != '—') or takes_no_room(c)
+}
+
+// A typeset Roman numeral counts here, as in Ⅰ–Ⅳ.
+fn is_any_numeral(c: Char) -> Bool { is_numeral(c) or unicode.category(c) is :letter_number }
+
+// Whether `at` is among or beside marks that join a range, a hyphenated word or a ratio, as in
+// 6"–12", 1/2-in.-thick or 2½:12.
+fn is_at_joining_marks(clause: Str, at: Size) -> Bool {
+  before = unicode.split_suffix_where(clause[..at], c => is_mark(c)).0
+  (marks, after) = unicode.split_prefix_where(clause[before.size..], c => is_mark(c))
+  if marks.contains("--") { return false }  // This is a typed em dash.
+
+  ends = [last_char(before) else ' ', first_char(after) else ' ']
+  if marks.has(':') and ends.all(end => is_any_numeral(end)) { return true }
+  marks.chars.any(mark => plain_form(mark) == '-')
+    and ends.all(end => unicode.is_letter(end) or is_any_numeral(end))
+}
+
 fn is_inside_word(clause: Str, at: Size) -> Bool {
   var before = clause[..at], after = clause[at..]
   left = before.next_back() else return false
@@ -82,6 +103,7 @@ fn is_inside_word(clause: Str, at: Size) -> Bool {
     or (plain_form(left) == '-' and starts_with_number(clause[at..]))  // -40 begins at its sign.
     or is_joint(before, left, clause[at..])
     or is_joint(clause[..at], right, after)
+    or is_at_joining_marks(clause, at)
 }
 
 spec fn is_alphanumeric(byte: u8) -> Bool { byte is '0'..='9' | 'A'..='Z' | 'a'..='z' }

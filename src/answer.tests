@@ -1,3 +1,4 @@
+import ./amendment { Edit }
 import ./edition { Edition }
 import ./samples { adding, amend, code_of, date, edition_for, renumbering, replacing }
 
@@ -95,6 +96,68 @@ test "a renumbering that fails is reported under the number that it would have g
   answer = assemble(code, number, date("2019-01-01"))
   expect answer.unapplied == 1 and not answer.is_reused
   expect answer.text.contains("NOT APPLIED, as {failure}")
+}
+
+// An ordinance amends section 7, and only then gives section 1 that number.
+fn amended_before_renumbering(renumbered: Str) -> Code {
+  Code(
+    [edition_for(2018, [("1", "", "Use steel pipe.")])],
+    [
+      amend("2019-01-01", "7", :insert_after(Edit { target: "steel", wording: " or copper" })),
+      amend(renumbered, "1", renumbering("7")),
+    ].map(amendment => Amendment { ..amendment, ordinance: "19-1" }),
+  )
+}
+
+const early_insertion = `2019-01-01 Ordinance 19-1: NOT APPLIED, as there was no such section: in 7, insert " or copper" after "steel"`
+
+test "a failed amendment is shown with the section that later takes its number, by either number" {
+  answer = assemble(amended_before_renumbering("2019-01-01"), each("1", "7"), date("2020-01-01"))
+  expect answer.section == "7" and answer.unapplied == 1
+  expect answer.text == """
+    Use steel pipe.
+
+    Edition: Code 2018, in force from 2018-01-01
+    {early_insertion}
+    2019-01-01 Ordinance 19-1: renumber 1 as 7
+
+    """
+}
+
+test "it's shown with that section only from the day that the number finds it" {
+  (number, day, status, unapplied): (Number, Str, Status, Int) = each(
+    ("1", "2019-05-31", :in_force, 0),
+    ("7", "2019-05-31", :no_such_section, 1),
+    ("1", "2019-06-01", :in_force, 1),
+    ("7", "2019-06-01", :in_force, 1),
+  )
+  answer = assemble(amended_before_renumbering("2019-06-01"), number, date(day))
+  expect answer.status == status and answer.unapplied == unapplied
+  expect answer.text.count(early_insertion) == unapplied
+}
+
+test "a repeated addition is shown by each of its section's numbers, even if one is used again" {
+  addition = amend("2019-01-01", "5", adding("Vent each trap."))
+  code = code_of(
+    [("1", "Use steel pipe.")],
+    [
+      addition,
+      amend("2019-01-01", "5", renumbering("6")),
+      addition,
+      amend("2021-01-01", "5", adding("Cap each stub.")),
+    ],
+  )
+  (number, day, section, unapplied): (Number, Str, Str, Int) = each(
+    ("5", "2020-01-01", "6", 1),
+    ("6", "2020-01-01", "6", 1),
+    ("1", "2020-01-01", "1", 0),
+    ("5", "2021-01-01", "5", 1),
+    ("6", "2021-01-01", "6", 1),
+  )
+  line = "2019-01-01 Ordinance 7: NOT APPLIED, as it repeats an earlier amendment: add section 5\n"
+  answer = assemble(code, number, date(day))
+  expect answer.section == section and answer.unapplied == unapplied
+  expect answer.text.count(line) == unapplied
 }
 
 test "an earlier edition's amendment is marked as lapsed, or left out if it failed" {

@@ -365,6 +365,19 @@ pub fn Code.look_up(self, number: Str, date: Date) -> Finding {
     }
   }
 
+  // They also hear of each that mentions any other number that finds the same section.
+  claim every entry in @history {
+    every other: Number {
+      if entry.problem is not none
+          and first_day <= entry.amendment.effective <= date
+          and mentions(entry.amendment, other)
+          and result.version is some(version)
+          and @find(other, date)?.id == version.id {
+        result.history.has(entry)
+      }
+    }
+  }
+
   // They get all of the section's own amendments, too.
   claim every entry in @history {
     if entry.amendment.effective <= date

@@ -3,7 +3,7 @@
 // editions often collide.
 import ./amendment { Amendment, Change, Clauses, Edit, NewClauses, Problem, Target }
 import ./answer
-import ./code { Code }
+import ./code { Code, SectionId }
 import ./edition { Edition, Line, Number }
 import ./samples {
   adding, amend, body, date, edition_for, fetch_parts, field, lines, renumbering, replacing,
@@ -78,8 +78,7 @@ fn Page.write_over(edit self, target: Word, words: [Word]) fails Problem {
 fn Binder.carry_out(edit self, step: Step) fails Problem {
   note = @outcomes.size
   is_repeat = @outcomes.any(earlier => earlier.step == step)
-  if step.action is :add(word) and not @is_in_use(step.label) {
-    if is_repeat { fail :repeated }
+  if step.action is :add(word) and not @is_in_use(step.label) and not is_repeat {
     @cards[step.label].pages.push(@pages.size)
     return @pages.push(Page { label: step.label, clauses: [[word]], notes: [note] })
   }
@@ -276,7 +275,13 @@ fn Binder.expect_replies(self, label: Label, replies: [Text]) {
 
   card = @cards[label]
   page = card.pages.last().map(at => @pages[at])
-  notes = Set.of(card.notes + (page?.notes else []))
+  var notes = Set.of(card.notes + (page?.notes else []))
+  for _, other in @cards {  // Any card that leads to the same page has its failures read too.
+    if page is not none and other.pages.last() == card.pages.last() {
+      notes.extend(other.notes.filter(note => @outcomes[note].problem is not none))
+    }
+  }
+
   outcomes = notes.keys()
     .sorted()
     .map(note => @outcomes[note])
@@ -329,6 +334,25 @@ test "the header, the wording and the history are the clerk's" (
       == binder.outcomes.map(outcome => outcome.problem)
     for label in Label.all {
       binder.expect_replies(label, fetch_parts(code, "{label} {year}-07-01"))
+    }
+  }
+}
+
+test "numbers that find the same section get the same warnings" (
+  steps: List<Step>,
+  pastes: List<(u8, u8)>,
+  later: List<Printing>,
+) {
+  code = code_for(adoptable(each([], later)), with_repeats(steps, each([], pastes)))
+  for year in 2018..=2021 {
+    day = date("{year}-07-01")
+    var warnings = Map<SectionId, (List<Text>, Int)>()
+    for label in Label.all {
+      section = code.look_up(label.name, day).version else continue
+      whole = answer.assemble(code, Number(label.name), day)
+      lines_given = whole.text.lines().filter(line => line.contains("NOT APPLIED"))
+      given = (lines_given.map(line => Text(line)), Int(whole.unapplied))
+      expect warnings.get_or_insert(section.id, given) == given
     }
   }
 }

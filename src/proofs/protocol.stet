@@ -83,3 +83,14 @@ pub proof fn failed_amendment_is_reported(
 
   obstacle_is_found(editions, amendments, at, amendment, problem, number, date)
 }
+
+// Two numbers that find the same section on a date get the same failed amendments, in the same
+// order, and the same count of them.
+pub proof fn warnings_go_with_the_section(code: Code, one: Number, other: Number, date: Date) {
+  claim if code.look_up(one, date).version is some(version)
+      and code.look_up(other, date).version?.id == version.id {
+    code.look_up(one, date).history.filter(entry => entry.problem is not none)
+        == code.look_up(other, date).history.filter(entry => entry.problem is not none)
+      and answer.assemble(code, one, date).unapplied == answer.assemble(code, other, date).unapplied
+  }
+}

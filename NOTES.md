@@ -15,6 +15,7 @@
 9. Each part that I get with `ALL` is byte for byte the one that I'd get by asking for it alone.
 10. The server never starts while ignoring a file that I gave it.
 11. An amendment never changes just a piece of a range, a ratio or a hyphenated word, as README.md's rule for marks that join has them.
+12. Two numbers that find the same section on a date get the same NOT APPLIED lines, and the same `unapplied`.
 
 ## Other rules
 - Today's number doesn't find a section for a permit from before the renumbering. If another section had that number on the permit's date, the inspector gets that one, with no warning.
@@ -22,7 +23,7 @@
 - Each of today's actions concerns one section, and not its subsections.
 - An amendment may name a section by an old number. It's applied to the section that an inspector would get for that number on that day, and the history gives both numbers.
 - A renumbering that fails is reported under both of its numbers, and with any section that was in its way. A repeat isn't tried, so no section is in its way.
-- A repeat is reported with the section that its number finds when its turn comes, which may not be the one that the first changed. The same change under a section's old and new numbers isn't a repeat.
+- A repeat is reported with the section that its number finds when its turn comes, which may not be the one that the first changed. It stays with that section even if the number is later given to another. The same change under a section's old and new numbers isn't a repeat.
 - A deleted section's number is free to use again. A section that's added under it is a new one.
 - A clause that an amendment leaves blank is dropped. A section that loses all its clauses that way is still in force, with no wording.
 - Section numbers and targets are compared exactly, including their case.

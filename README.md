@@ -139,6 +139,8 @@ Amendments apply in order of their effective dates, and on one day in the file's
 
 A target has to appear exactly once in its section, within one clause, and as whole words, so "6 inches" isn't found in "16 inches". No spaces are added or removed for you: insert `" or copper"`, with its space. An amendment that can't be applied changes nothing. It's logged at the start, and marked NOT APPLIED in the history until the next edition.
 
+A failed amendment is shown under each number that it mentions, and with the section that it was taken to mean. It's also shown, and counted, with each section that one of those numbers finds on the permit's date, whichever of that section's numbers is asked for. So if an ordinance amends 7 and only then renumbers 1 as 7, asking for 1 shows the failure too.
+
 A target can't be a piece of a range, a ratio or a hyphenated word, so quote all of `6"–12"`, `2½:12` or `1/2-in.-thick`. Take the punctuation and signs that stand between two letters or numerals, with no space of any kind among them. A numeral may be typed or typeset.
 - They join the two if they include a hyphen or an en dash. A typeset or no-break hyphen, a figure dash and a minus sign count too.
 - They also join two numerals if they include a colon.
@@ -193,4 +195,4 @@ These are only tested:
 
 One test generates editions and amendments of every kind, and compares the wording, the history and the header's first four fields with a plain model's. Another generates the marks between two letters or numerals, and tries a target at each place among them. That an edited clause is still one line is checked at run time.
 
-A test runs the built server with 20,000 sections and 40,000 amendments. At that size it starts in about 3 seconds, takes about 120 MB, and answers in half a millisecond. The time to start grows with the square of the size. The test also runs it with four editions of 5,000 sections and 8,000 amendments, which start in a tenth of a second.
+A test runs the built server with 20,000 sections and 40,000 amendments. At that size it starts in about 3 seconds, takes about 120 MB, and answers in under a millisecond. The time to start grows with the square of the size. The test also runs it with four editions of 5,000 sections and 8,000 amendments, which start in a tenth of a second.

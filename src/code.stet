@@ -25,7 +25,9 @@ pub data Entry {
   section: SectionId?,  // the section that it was taken to mean
   number: Number,       // that section's number at the time, or else the number that it gave
   problem: Problem?,
-  in_the_way: SectionId? = none,  // the section that kept a renumbering from being applied
+  // A failure is also reported with the section that was in a renumbering's way, or the one that a
+  // repeat's number found. For an addition, that needn't be `section`.
+  bystander: SectionId? = none,
 }
 
 // An edition, without its sections.
@@ -239,7 +241,10 @@ fn Code.apply(edit self, amendment: Amendment, is_repeat: Bool) {
     problem: none,
   }
 
-  if is_repeat { return @history.push(Entry { ..entry, problem: :repeated }) }
+  if is_repeat {
+    found = @find(amendment.section, amendment.effective)
+    return @history.push(Entry { ..entry, problem: :repeated, bystander: found?.id })
+  }
 
   version = @amended(subject, amendment) catch problem {
     rival = if problem is :number_taken and amendment.change is :renumber(NewNumber { to }) {
@@ -248,7 +253,7 @@ fn Code.apply(edit self, amendment: Amendment, is_repeat: Bool) {
       none
     }
 
-    return @history.push(Entry { ..entry, problem, in_the_way: rival?.id })
+    return @history.push(Entry { ..entry, problem, bystander: rival?.id })
   }
 
   @history.push(Entry { ..entry, section: version.id })
@@ -325,14 +330,31 @@ fn Code.holder(self, number: Str, date: Date) -> Version? {
   if version.number == number and version.clauses is not none { version } else { none }
 }
 
+// Returns every number that finds this section on `date`. It takes one pass, since a `find` for
+// each failed amendment would be slow.
+fn Code.numbers_finding(self, section: SectionId, date: Date) -> Set<Text> {
+  var numbers = Set<Text>()
+  for version in @versions {
+    if version.since > date { continue }
+    if version.id == section {
+      numbers.add(version.number)
+    } else {
+      numbers.swap_remove(version.number)
+    }
+  }
+
+  numbers
+}
+
 // Besides the section's own amendments, someone who asks for a number needs to hear of any that
-// mentioned that number and failed, and of what became of the sections that had it before. Once a
-// section has blocked a renumbering, later amendments to it may have been meant for the other one.
-fn Entry.concerns(self, number: Str, section: SectionId?) -> Bool {
-  if section is not none and (@section == section or @in_the_way == section) { return true }
+// failed and mentioned one of `numbers`, which are all those that find the same section. They also
+// need to hear what became of the sections that had their number before. Once a section has blocked
+// a renumbering, later amendments to it may have been meant for the other one.
+fn Entry.concerns(self, number: Str, section: SectionId?, numbers: Set<Text>) -> Bool {
+  if section is not none and (@section == section or @bystander == section) { return true }
   if @problem is not none {
-    return @amendment.section == number
-      or (@amendment.change is :renumber(NewNumber { to }) and to == number)
+    return numbers.has(@amendment.section)
+      or (@amendment.change is :renumber(NewNumber { to }) and numbers.has(to))
   }
 
   @number == number and @amendment.change is :renumber(_) | :delete_section
@@ -393,8 +415,14 @@ pub fn Code.look_up(self, number: Str, date: Date) -> Finding {
 
   edition = @adoptions.last_where(adoption => adoption.effective <= date) else @earliest
   version = @find(number, date)
+  numbers = if version is some(found) {
+    @numbers_finding(found.id, date)
+  } else {
+    Set.of([Text(number)])
+  }
+
   entries = @history.filter(
-    entry => entry.amendment.effective <= date and entry.concerns(number, version?.id)
+    entry => entry.amendment.effective <= date and entry.concerns(number, version?.id, numbers)
   )
   Finding {
     edition,

@@ -174,7 +174,7 @@ The proofs start from the files and one request, as they were read. They don't r
    - Files that could be read are refused just when two editions take effect on one day, an edition repeats a number, any but the earliest has a `formerly` that's repeated or isn't printed in the edition before, or an amendment is older than the earliest edition.
 3. **Failed amendments.** One that can't be applied changes no section, and is logged at the start.
    - From its date until the next edition, it's in every answer for a number that it mentions. The history gives its date and ordinance as NOT APPLIED, with the right reason, and `unapplied` counts it.
-   - It's also shown under its section's other numbers, old or new. That isn't proved of `add_section`, and a repeated one can be missed there (see REVIEWS.md).
+   - It's also shown with each section that one of those numbers finds on the permit's date, whichever number is asked for, and with the section that its own number found when its turn came. That last isn't claimed of an `add_section`, unless it's a repeat.
 4. **Parts.** They join into exactly the answer, each is sent whole, and each says how many there are. A part ends inside a clause only if the clause, with its line break, wouldn't fit in one. It says `clause-continues: yes` just when it ends in the middle of a line, whether of the wording or the history.
 5. **Exceptions.** A part says `exceptions-follow: no` just when none of the section's wording is still to come. Any other part says `yes` if the section has a clause with "except", "exempt" or "unless", and `maybe` if it hasn't.
 6. **Floods.** Handling a request sends datagrams only to its sender, and nothing else sends any. None is over 1,200 bytes, and together they're never over three times the size of the request. Only a valid request for `ALL` draws more than one.
@@ -182,9 +182,11 @@ The proofs start from the files and one request, as they were read. They don't r
 8. **Later editions.** Adding an edition that isn't the earliest doesn't change one byte of a reply for a date before it took effect, so long as the server accepts the files. Nor does the order in which the editions are given change any reply.
 9. **`ALL`.** It gets the parts in order from the first, once each, and each is byte for byte the one that's sent for its number and the digest. The first is always sent, and the rest stop only at the answer's end, or where the next would break the limit on floods.
 
-These are only tested:
+Rules 10 and 11 are only tested. Of rule 12, it's proved that two numbers that find the same section on a date get the same failed amendments, in the same order, and the same `unapplied`. That their lines are worded alike is only tested.
+
+These are only tested too:
 - reading the files and the requests, including the word `ALL`
-- reading the command line, and so that no file is ignored (rule 10)
+- reading the command line
 - that the server answers from the files that it read, that it handles each request just once, as the limit on floods needs, and that a reply does go out
 - the digest and `ERROR changed`, which keep the parts of two different answers from being joined after a restart
 - that a part has room for 800 bytes

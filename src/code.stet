@@ -19,6 +19,9 @@ pub type SectionId = distinct Size
 // A section as it stood from one date until its next version. A deleted one has no clauses.
 pub data Version { id: SectionId, since: Date, number: Number, clauses: Frozen<List<Line>>? }
 
+// A lookup puts their numbers in a Set, which has room for this many. Memory runs out long before.
+type Versions = List<Version> where it.size < 1 << 32
+
 // What became of an amendment.
 pub data Entry {
   amendment: Amendment,
@@ -55,7 +58,7 @@ pub type Code {
   earliest: Adoption,
   adoptions: List<Adoption> = [],
   printed: Map<Text, SectionId> = Map(),  // the latest edition's sections, by their printed numbers
-  versions: List<Version> = [],
+  versions: Versions = [],
   pub readonly history: List<Entry> = [],
   moves: List<Move> = [],
 }
@@ -177,6 +180,8 @@ fn Code.apply(edit self, amendment: Amendment, is_repeat: Bool) {
         identical(@look_up(number, date), (old self).look_up(number, date))
       }
     }
+  } by {
+    if date < amendment.effective { later_entry_is_passed_over(old self, self, number, date) }
   }
 
   // It's no part of any edition.
@@ -212,6 +217,7 @@ fn Code.apply(edit self, amendment: Amendment, is_repeat: Bool) {
     @history.last() is some(last) and last.section == was?.id
   }
 
+  claim if obstacle == :repeated { @history.last() is some(last) and last.bystander == was?.id }
   claim if obstacle is none {
     @history.last() is some(last)
       and last.section == @find(amendment.section, amendment.effective)?.id
@@ -333,8 +339,17 @@ fn Code.holder(self, number: Str, date: Date) -> Version? {
 // Returns every number that finds this section on `date`. It takes one pass, since a `find` for
 // each failed amendment would be slow.
 fn Code.numbers_finding(self, section: SectionId, date: Date) -> Set<Text> {
+  claim every number: Text {
+    result.has(number) == (last_named(@versions, number, date) == section)
+  }
+
   var numbers = Set<Text>()
-  for version in @versions {
+  for at, version in @versions {
+    invariant numbers.size <= at
+    invariant every number: Text {
+      numbers.has(number) == (last_named(@versions[..at], number, date) == section)
+    }
+
     if version.since > date { continue }
     if version.id == section {
       numbers.add(version.number)
@@ -360,6 +375,19 @@ fn Entry.concerns(self, number: Str, section: SectionId?, numbers: Set<Text>) ->
   @number == number and @amendment.change is :renumber(_) | :delete_section
 }
 
+// `section` is the one that the number finds.
+fn Code.entries_for(self, number: Str, section: SectionId?, date: Date) -> List<Entry> {
+  claim identical(
+    result,
+    @history.filter(entry => is_owed(entry, @versions, number, section, date)),
+  )
+
+  numbers = if section is some(id) { @numbers_finding(id, date) } else { Set.of([Text(number)]) }
+  @history.filter(
+    entry => entry.amendment.effective <= date and entry.concerns(number, section, numbers)
+  )
+}
+
 pub fn Code.look_up(self, number: Str, date: Date) -> Finding {
   claim result.version == @find(number, date)
 
@@ -377,12 +405,13 @@ pub fn Code.look_up(self, number: Str, date: Date) -> Finding {
   }
 
   // Whoever asks for a number hears of each of that edition's failed amendments that mentions it,
-  // or is to its section.
+  // or is recorded against its section.
   claim every entry in @history {
     if entry.problem is not none
         and first_day <= entry.amendment.effective <= date
         and (mentions(entry.amendment, number)
-          or (result.version is some(version) and entry.section == version.id)) {
+          or (result.version is some(version)
+            and (entry.section == version.id or entry.bystander == version.id))) {
       result.history.has(entry)
     }
   }
@@ -415,15 +444,7 @@ pub fn Code.look_up(self, number: Str, date: Date) -> Finding {
 
   edition = @adoptions.last_where(adoption => adoption.effective <= date) else @earliest
   version = @find(number, date)
-  numbers = if version is some(found) {
-    @numbers_finding(found.id, date)
-  } else {
-    Set.of([Text(number)])
-  }
-
-  entries = @history.filter(
-    entry => entry.amendment.effective <= date and entry.concerns(number, version?.id, numbers)
-  )
+  entries = @entries_for(number, version?.id, date)
   Finding {
     edition,
     version,

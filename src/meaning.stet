@@ -1,4 +1,4 @@
-// What an amendment and an edition mean, for the claims of `Code.apply` and `Code.adopt`. It's
+// What an amendment and an edition mean, for the claims of `Code`'s methods. It's
 // written apart from the code that does the work, so that one slip can't change both.
 part of code
 
@@ -88,6 +88,34 @@ spec fn number_given(amendment: Amendment) -> Number? {
 // Whether someone who has read the amendment might ask for this number.
 pub spec fn mentions(amendment: Amendment, number: Str) -> Bool {
   amendment.section == number or (number_given(amendment) is some(given) and given == number)
+}
+
+// The last section to have had this number by `date`.
+spec fn last_named(versions: [Version], number: Str, date: Date) -> SectionId? {
+  versions.last_where(version => version.since <= date and version.number == number)?.id
+}
+
+// Whether someone who asks for `number`, and finds `section`, should hear of this entry.
+spec fn is_owed(
+  entry: Entry,
+  versions: [Version],
+  number: Str,
+  section: SectionId?,
+  date: Date,
+) -> Bool {
+  amendment = entry.amendment
+  if amendment.effective > date { return false }
+  if section is not none and (entry.section == section or entry.bystander == section) {
+    return true
+  }
+
+  if entry.problem is none {
+    return entry.number == number and amendment.change is :renumber(_) | :delete_section
+  }
+
+  if section is none { return mentions(amendment, number) }
+  last_named(versions, amendment.section, date) == section
+    or (number_given(amendment) is some(given) and last_named(versions, given, date) == section)
 }
 
 // The printed number, in the edition before, of the section that this one continues if there's one.

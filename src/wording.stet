@@ -81,17 +81,58 @@ fn is_mark(c: Char) -> Bool {
 // A typeset Roman numeral counts here, as in Ⅰ–Ⅳ.
 fn is_any_numeral(c: Char) -> Bool { is_numeral(c) or unicode.category(c) is :letter_number }
 
+fn is_letter_or_numeral(c: Char) -> Bool { unicode.is_letter(c) or is_any_numeral(c) }
+
+// Returns where the marks that end at `at` begin.
+fn start_of_marks(clause: Str, at: Size) -> Size {
+  require clause.is_boundary(at)
+  claim result <= at and clause.is_boundary(result)
+  claim if clause.get(at - 1) == ' ' { result == at }
+
+  var start = at
+  while last_char(clause[..start]) is some(c) and is_mark(c) {
+    invariant start <= at and clause.is_boundary(start)
+    invariant clause.get(at - 1) != ' ' or start == at
+    decreases start
+
+    start -= c.utf8_size()
+  }
+
+  start
+}
+
+// Returns where the marks that begin at `at` end.
+fn end_of_marks(clause: Str, at: Size) -> Size {
+  require clause.is_boundary(at)
+  claim at <= result <= clause.size and clause.is_boundary(result)
+  claim every i in at..result { clause[i] != ' ' }
+
+  var end = at
+  while first_char(clause[end..]) is some(c) and is_mark(c) {
+    invariant at <= end <= clause.size and clause.is_boundary(end)
+    invariant every i in at..end { clause[i] != ' ' }
+    decreases clause.size - end
+
+    end += c.utf8_size()
+  }
+
+  end
+}
+
 // Whether `at` is among or beside marks that join a range, a hyphenated word or a ratio, as in
 // 6"–12", 1/2-in.-thick or 2½:12.
 fn is_at_joining_marks(clause: Str, at: Size) -> Bool {
-  before = unicode.split_suffix_where(clause[..at], c => is_mark(c)).0
-  (marks, after) = unicode.split_prefix_where(clause[before.size..], c => is_mark(c))
-  if marks.contains("--") { return false }  // This is a typed em dash.
+  claim if is_word_edge(clause, at) { not result }
 
-  ends = [last_char(before) else ' ', first_char(after) else ' ']
-  if marks.has(':') and ends.all(end => is_any_numeral(end)) { return true }
+  (start, end) = (start_of_marks(clause, at), end_of_marks(clause, at))
+  left = last_char(clause[..start]) else return false
+  right = first_char(clause[end..]) else return false
+  marks = clause[start..end]
+  if marks.contains("--") { return false }  // This is a typed em dash.
+  if marks.has(':') and is_any_numeral(left) and is_any_numeral(right) { return true }
   marks.chars.any(mark => plain_form(mark) == '-')
-    and ends.all(end => unicode.is_letter(end) or is_any_numeral(end))
+    and is_letter_or_numeral(left)
+    and is_letter_or_numeral(right)
 }
 
 fn is_inside_word(clause: Str, at: Size) -> Bool {

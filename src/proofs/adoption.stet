@@ -21,8 +21,28 @@ proof fn earlier_dates_are_kept(
     }
   } by {
     prove after.find(number, date) == before.find(number, date)
+    if date < adoption.effective { same_entries_are_owed(before, after, number, date) }
     prove after.look_up(number, date).moves == before.look_up(number, date).moves
   }
+}
+
+proof fn same_entries_are_owed(before: Code, after: Code, number: Number, date: Date) {
+  require identical(after.history, before.history)
+  require every other: Text {
+    last_named(after.versions, other, date) == last_named(before.versions, other, date)
+  }
+
+  spec section = before.find(number, date)?.id
+  claim identical(
+    after.entries_for(number, section, date),
+    before.entries_for(number, section, date),
+  )
+
+  filter_same(
+    before.history,
+    entry => is_owed(entry, before.versions, number, section, date),
+    entry => is_owed(entry, after.versions, number, section, date),
+  )
 }
 
 // Whether, on `day`, each section that was in force was repealed, and then others were enacted.

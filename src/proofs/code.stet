@@ -18,6 +18,35 @@ fn Code.adopted(self, edition: Edition) -> Code? {
   code
 }
 
+// A lookup passes over a later entry, and the version that came with it.
+proof fn later_entry_is_passed_over(before: Code, after: Code, number: Number, date: Date) {
+  require identical(after, Code { ..before, versions: after.versions, history: after.history })
+  require after.history.last() is some(entry)
+    and entry.amendment.effective > date
+    and identical(after.history, before.history + [entry])
+  require identical(after.versions, before.versions)
+    or (after.versions.last() is some(version)
+      and version.since > date
+      and identical(after.versions, before.versions + [version]))
+  claim identical(after.look_up(number, date), before.look_up(number, date))
+
+  prove after.find(number, date) == before.find(number, date)
+  prove every other: Text {
+    last_named(after.versions, other, date) == last_named(before.versions, other, date)
+  }
+
+  section = before.find(number, date)?.id
+  filter_same(
+    before.history,
+    entry => is_owed(entry, before.versions, number, section, date),
+    entry => is_owed(entry, after.versions, number, section, date),
+  )
+  prove identical(
+    after.entries_for(number, section, date),
+    before.entries_for(number, section, date),
+  )
+}
+
 // Whether the last thing to happen was an edition, and not an amendment. Both lists are in order.
 spec fn ends_with_edition(editions: [Edition], amendments: [Amendment]) -> Bool {
   edition = editions.last() else return false
@@ -198,5 +227,51 @@ pub proof fn obstacle_is_found(
     prove sequence[0].effective <= amendment.effective
     prove code.look_up(number, date).edition.effective <= amendment.effective
     prove code.look_up(number, date).history.has(code.history[at])
+  }
+}
+
+// Which failed amendments are found depends on the section, and not on the number that found it.
+pub proof fn failures_go_with_the_section(code: Code, one: Number, other: Number, date: Date) {
+  require code.look_up(one, date).version is some(version)
+    and code.look_up(other, date).version?.id == version.id
+  claim code.look_up(one, date).history.filter(entry => entry.problem is not none)
+    == code.look_up(other, date).history.filter(entry => entry.problem is not none)
+
+  section = code.find(one, date)?.id
+  first_day = code.look_up(one, date).edition.effective
+  failures_are_filtered(code.history, code.versions, one, other, section, first_day, date)
+}
+
+proof fn failures_are_filtered(
+  history: [Entry],
+  versions: [Version],
+  one: Number,
+  other: Number,
+  section: SectionId?,
+  first_day: Date,
+  date: Date,
+) {
+  require section is not none
+  claim identical(
+    history
+      .filter(entry => is_owed(entry, versions, one, section, date))
+      .filter(entry => entry.amendment.effective >= first_day)
+      .filter(entry => entry.problem is not none),
+    history
+      .filter(entry => is_owed(entry, versions, other, section, date))
+      .filter(entry => entry.amendment.effective >= first_day)
+      .filter(entry => entry.problem is not none),
+  )
+
+  if not history.is_empty() {
+    failures_are_filtered(
+      history[..history.size - 1],
+      versions,
+      one,
+      other,
+      section,
+      first_day,
+      date,
+    )
   }
 }

@@ -93,4 +93,9 @@ pub proof fn warnings_go_with_the_section(code: Code, one: Number, other: Number
         == code.look_up(other, date).history.filter(entry => entry.problem is not none)
       and answer.assemble(code, one, date).unapplied == answer.assemble(code, other, date).unapplied
   }
+
+  if code.look_up(one, date).version is some(version)
+      and code.look_up(other, date).version?.id == version.id {
+    failures_go_with_the_section(code, one, other, date)
+  }
 }

@@ -197,4 +197,4 @@ These are only tested too:
 
 One test generates editions and amendments of every kind, and compares the wording, the history and the header's first four fields with a plain model's. Another generates the marks between two letters or numerals, and tries a target at each place among them. That an edited clause is still one line is checked at run time.
 
-A test runs the built server with 20,000 sections and 40,000 amendments. At that size it starts in about 3 seconds, takes about 120 MB, and answers in under a millisecond. The time to start grows with the square of the size. The test also runs it with four editions of 5,000 sections and 8,000 amendments, which start in a tenth of a second.
+A test runs the built server with 20,000 sections and 40,000 amendments. At that size it starts in about 3 seconds, takes about 120 MB, and answers in under a millisecond. The time to start grows with the square of the size. The test also runs it with 20,000 failed amendments, and with four editions of 5,000 sections and 8,000 amendments, which start in a tenth of a second.

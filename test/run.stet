@@ -157,6 +157,34 @@ fn check_followed_section(port: net.Port, number: Str) {
   }
 }
 
+// Each section is amended under its new number before it has that number, so each amendment fails.
+fn write_early_amendments() {
+  amendments = List.filled_by(section_count, i => """
+    \{"ordinance": "19-{i}", "effective": "2019-01-01", "section": "P{i}",
+     "change": \{"action": "delete_section"}},
+    \{"ordinance": "20-{i}", "effective": "2020-01-01", "section": "{i}",
+     "change": \{"action": "renumber", "to": "P{i}"}}
+    """)
+  io.save("amendments.json", "[{amendments.join(",")}]")
+}
+
+fn check_many_warnings(port: net.Port) {
+  socket = connect(port)
+  started = Clock.monotonic()
+  for i in 0..section_count by 200 {
+    for number in ["{i}", "P{i}"] {
+      send(socket, "{number} 2020-01-01")
+      reply = receive(socket)
+      if reply.field("unapplied") != "1"
+          or not reply.body.contains("no such section: delete section P{i}\n") {
+        panic("wrong answer: {reply.header} {reply.body}")
+      }
+    }
+  }
+
+  if Clock.monotonic() - started > 10s { panic("200 answers took over 10 s") }
+}
+
 fn with_server(port: net.Port, editions: [Text], check: fn()) {
   program = Env.get("PROGRAM") else panic("PROGRAM isn't set")
   var arguments: List<Text> = ["--listen", "127.0.0.1:{port}", "--amendments", "amendments.json"]
@@ -178,6 +206,9 @@ fn main() {
     check_long_section(port)
     check_all_of_long_section(port)
   })
+
+  write_early_amendments()
+  with_server(port, ["edition.json"], () => check_many_warnings(port))
 
   write_editions()
   started = Clock.monotonic()

@@ -1,7 +1,7 @@
 # Notes
 
 ## Open questions
-- **Should `ALL` ever send more than three times the size of its request?** The ticket "Get a long answer with one request" asks for every part, but rule 6 forbids that for a long answer, since a request's sender can be forged. Rule 6 is kept, so `ALL` stops at 3,600 bytes at most, which is three full parts, and the handheld asks for the rest by number. To send more safely, the handheld would have to prove its address first, as by repeating a token from an earlier reply. Is that wanted?
+None.
 
 ## Rules that must always hold
 1. An amendment never affects a date before it took effect.

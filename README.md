@@ -147,10 +147,12 @@ A target can't be a piece of a range, a ratio or a hyphenated word, so quote all
 - A target can't begin or end among or beside marks that join. Such a piece is no match, so it doesn't count as a second appearance either.
 - For this rule, an em dash or `--` counts as a space.
 
-An amendment is a repeat if one earlier in the file has the same ordinance, effective date, section and change, whether or not that one was applied. A repeat is never applied. It's reported like any other that fails, and its reason, "it repeats an earlier amendment", comes before every other.
+An amendment is a repeat if one earlier in the file has the same ordinance, effective date, section and change, whether or not that one was applied. A repeat is never applied. It's reported like any other that fails, and its reason, "it repeats an earlier amendment", comes before every other. **A repeat must match exactly, even in its spaces.** If the second copy's ordinance is `"19-1 "` and the first's is `"19-1"`, it's a new amendment, and the change can be made twice with no warning.
+
+**Don't set `STET_UNKNOWN_KEYS=warn`,** though the refusal of an unknown key suggests it. Mend the file instead. With that setting the key is only logged, so a mistyped amendment can do something else: a `delete_section` with a `target` repeals the whole section, where `delete` would have removed a few words.
 
 ## Limits
-- **`ALL` draws at most 3,600 bytes,** so an answer of more than three parts may still take further requests.
+- **`ALL` draws at most 3,600 bytes,** so an answer of more than three parts may still take further requests. Nothing lifts the limit of three times the request's size.
 - **A section that's split is followed to only one of its pieces, and of sections that are merged only one is followed.** The other pieces are new sections, and the other merged ones are `deleted`.
 - **Each action concerns one section, and not its subsections.** To renumber or repeal 604.4 and 604.4.1, enter an amendment for each. If the second is left out, 604.4.1 stays as it was, with no warning.
 - **`6 – 12`, `±5` and `480Y/277` aren't joined,** so an amendment to `12`, `5` or `277` changes them, with no warning. Nor is a target kept from stopping at marks elsewhere in a joined word: `U` matches in `U.S.-listed`, and `6"–12` in `6"–12"`.

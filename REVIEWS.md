@@ -1,4 +1,5 @@
 # Reviews
+These are as they were written. The four bugs have since been fixed, and the owner has decided every question. A second `--amendments` is refused, `6'-8"` is joined, and a failed amendment follows a number that's given out later. The rest keep the answers that the reviews saw.
 
 ## 2027-01-09, of commit 91abc5d
 I found two bugs, and saw both in the built server. The program is unchanged.

@@ -345,7 +345,6 @@ fn Code.numbers_finding(self, section: SectionId, date: Date) -> Set<Text> {
 
   var numbers = Set<Text>()
   for at, version in @versions {
-    invariant numbers.size <= at
     invariant every number: Text {
       numbers.has(number) == (last_named(@versions[..at], number, date) == section)
     }

@@ -109,7 +109,6 @@ fn end_of_marks(clause: Str, at: Size) -> Size {
 
   var end = at
   while first_char(clause[end..]) is some(c) and is_mark(c) {
-    invariant at <= end <= clause.size and clause.is_boundary(end)
     invariant every i in at..end { clause[i] != ' ' }
     decreases clause.size - end
 

@@ -2,7 +2,7 @@ import ./amendment { Edit }
 import ./edition { Edition }
 import ./samples { adding, amend, code_of, date, edition_for, renumbering, replacing }
 
-const edition_line = "Edition: Model Code, in force from 2018-01-01"
+const line_of_2018 = "Edition: Code 2018, in force from 2018-01-01"
 
 fn sample_answer(number: Number, day: Str) -> Answer {
   code = code_of(
@@ -23,9 +23,9 @@ test "a renumbered section is given with its new number and all of its history" 
   expect answer.text == """
     Use copper.
 
-    {edition_line}
-    2019-01-01 Ordinance 7: renumber 1 as 2
-    2019-02-01 Ordinance 7: in 1, replace "steel" with "copper" (by then it was 2)
+    {line_of_2018}
+    2019-01-01 Ordinance 19-1: renumber 1 as 2
+    2019-02-01 Ordinance 19-1: in 1, replace "steel" with "copper" (by then it was 2)
 
     """
 }
@@ -36,9 +36,9 @@ test "a number that's used again says where its earlier section went" {
   expect answer.text == """
     Use brass.
 
-    {edition_line}
-    2019-01-01 Ordinance 7: renumber 1 as 2 (a different section)
-    2020-01-01 Ordinance 7: add section 1
+    {line_of_2018}
+    2019-01-01 Ordinance 19-1: renumber 1 as 2 (a different section)
+    2020-01-01 Ordinance 19-1: add section 1
 
     """
 }
@@ -46,8 +46,8 @@ test "a number that's used again says where its earlier section went" {
 test "a deleted section has a history and no wording" {
   answer = sample_answer("2", "2021-01-01")
   expect answer.status == :deleted
-  expect answer.text.starts_with("\n{edition_line}\n")
-  expect answer.text.ends_with("2021-01-01 Ordinance 7: delete section 2\n")
+  expect answer.text.starts_with("\n{line_of_2018}\n")
+  expect answer.text.ends_with("2021-01-01 Ordinance 19-1: delete section 2\n")
 }
 
 test "each amendment that fails is reported with its own reason" {
@@ -67,14 +67,14 @@ test "each amendment that fails is reported with its own reason" {
   expect answer.unapplied == 5 and not answer.is_reused
   expect answer.text == """
 
-    {edition_line}
-    2019-01-01 Ordinance 7: NOT APPLIED, as there was no such section: in 1, replace "steel" with "iron"
-    2019-02-01 Ordinance 7: add section 1
-    2019-03-01 Ordinance 7: NOT APPLIED, as its target wording appeared more than once: in 1, replace "steel" with "iron"
-    2019-04-01 Ordinance 7: NOT APPLIED, as its target wording was missing: in 1, replace "lead" with "iron"
-    2019-05-01 Ordinance 7: NOT APPLIED, as that number was in use: renumber 1 as 2
-    2019-06-01 Ordinance 7: delete section 1
-    2019-07-01 Ordinance 7: NOT APPLIED, as the section had been deleted: in 1, replace "pipe" with "tube"
+    {line_of_2018}
+    2019-01-01 Ordinance 19-1: NOT APPLIED, as there was no such section: in 1, replace "steel" with "iron"
+    2019-02-01 Ordinance 19-1: add section 1
+    2019-03-01 Ordinance 19-1: NOT APPLIED, as its target wording appeared more than once: in 1, replace "steel" with "iron"
+    2019-04-01 Ordinance 19-1: NOT APPLIED, as its target wording was missing: in 1, replace "lead" with "iron"
+    2019-05-01 Ordinance 19-1: NOT APPLIED, as that number was in use: renumber 1 as 2
+    2019-06-01 Ordinance 19-1: delete section 1
+    2019-07-01 Ordinance 19-1: NOT APPLIED, as the section had been deleted: in 1, replace "pipe" with "tube"
 
     """
 }
@@ -100,12 +100,12 @@ test "a renumbering that fails is reported under the number that it would have g
 
 // An ordinance amends section 7, and only then gives section 1 that number.
 fn amended_before_renumbering(renumbered: Str) -> Code {
-  Code(
-    [edition_for(2018, [("1", "", "Use steel pipe.")])],
+  code_of(
+    [("1", "Use steel pipe.")],
     [
       amend("2019-01-01", "7", :insert_after(Edit { target: "steel", wording: " or copper" })),
       amend(renumbered, "1", renumbering("7")),
-    ].map(amendment => Amendment { ..amendment, ordinance: "19-1" }),
+    ],
   )
 }
 
@@ -117,7 +117,7 @@ test "a failed amendment is shown with the section that later takes its number, 
   expect answer.text == """
     Use steel pipe.
 
-    Edition: Code 2018, in force from 2018-01-01
+    {line_of_2018}
     {early_insertion}
     2019-01-01 Ordinance 19-1: renumber 1 as 7
 
@@ -154,7 +154,8 @@ test "a repeated addition is shown by each of its section's numbers, even if one
     ("5", "2021-01-01", "5", 1),
     ("6", "2021-01-01", "6", 1),
   )
-  line = "2019-01-01 Ordinance 7: NOT APPLIED, as it repeats an earlier amendment: add section 5\n"
+  line =
+    "2019-01-01 Ordinance 19-1: NOT APPLIED, as it repeats an earlier amendment: add section 5\n"
   answer = assemble(code, number, date(day))
   expect answer.section == section and answer.unapplied == unapplied
   expect answer.text.count(line) == unapplied
@@ -178,8 +179,8 @@ test "an earlier edition's amendment is marked as lapsed, or left out if it fail
     Use pipe.
 
     Edition: Code 2024, in force from 2024-01-01
-    2023-12-31 Ordinance 7: LAPSED: in 1, replace "steel" with "copper"
-    2024-01-01 Ordinance 7: NOT APPLIED, as its target wording was missing: in 1, replace "copper" with "brass"
+    2023-12-31 Ordinance 19-1: LAPSED: in 1, replace "steel" with "copper"
+    2024-01-01 Ordinance 19-1: NOT APPLIED, as its target wording was missing: in 1, replace "copper" with "brass"
 
     """
 }
@@ -192,7 +193,7 @@ test "a number is still reused after the amendment that freed it has lapsed" {
   answer = assemble(code, "1", date("2024-01-01"))
   expect answer.is_reused
   expect answer.text.ends_with(
-    "\n2019-01-01 Ordinance 7: LAPSED: renumber 1 as 2 (a different section)\n"
+    "\n2019-01-01 Ordinance 19-1: LAPSED: renumber 1 as 2 (a different section)\n"
   )
 }
 
@@ -212,7 +213,7 @@ test "a new edition undoes the city's repeals, renumberings and additions" {
       amend("2019-01-01", "1", :delete_section),
       amend("2019-01-01", "2", renumbering("7")),
       amend("2019-01-01", "9", adding("D.")),
-    ].map(amendment => Amendment { ..amendment, ordinance: "19-1" }),
+    ],
   )
   lapsed = "2019-01-01 Ordinance 19-1: LAPSED:"
   moved = "2024-01-01 Edition Code 2024:"
@@ -236,7 +237,7 @@ test "numbers can swap, and a section is followed through every edition" {
       edition_for(2021, [("1", "2", "New B."), ("2", "1", "New A."), ("4", "3", "New C.")]),
       edition_for(2024, [("5", "4", "Newest C.")]),
     ],
-    [Amendment { ..amend("2025-01-01", "3", replacing("Newest", "Local")), ordinance: "25-1" }],
+    [amend("2025-01-01", "3", replacing("Newest", "Local"), ordinance: "25-1")],
   )
   (number, other, wording): (Number, Str, Str) = each(("1", "2", "New B."), ("2", "1", "New A."))
   swapped = assemble(code, number, date("2021-01-01"))

@@ -96,7 +96,7 @@ test "an amendment can't be older than the edition" {
   expect code_of(
     [("1", "a")],
     [amend("2017-12-31", "1", replacing("a", "b"))],
-  ) fails :older_than_edition("7")
+  ) fails :older_than_edition("19-1")
   expect code_of([("1", "a")], [amend("2018-01-01", "1", replacing("a", "b"))])
       .wording("1", "2018-01-01")
     == "b"
@@ -187,7 +187,7 @@ test "the latest edition to have taken effect governs, with its own amendments a
 
 test "an amendment can be older than any edition but the earliest" {
   editions = [edition_for(2024, []), edition_for(2018, [])]
-  expect Code(editions, [amend("2017-12-31", "1", adding("a"))]) fails :older_than_edition("7")
+  expect Code(editions, [amend("2017-12-31", "1", adding("a"))]) fails :older_than_edition("19-1")
   expect Code(editions, [amend("2018-01-01", "1", adding("a"))]).wording("1", "2018-01-01") == "a"
 }
 

@@ -200,8 +200,7 @@ fn change_for(action: Action) -> Change {
 }
 
 fn amendment_for(step: Step) -> Amendment {
-  amendment = amend("{step.year}-07-01", step.label.name, change_for(step.action))
-  Amendment { ..amendment, ordinance: Line("{step.ordinance}") }
+  amend("{step.year}-07-01", step.label.name, change_for(step.action), "{step.ordinance}")
 }
 
 // Keeps one edition for each later year, and leaves out of it just what the server would refuse.

@@ -1,15 +1,13 @@
 import ./amendment { Amendment, Edit, Target }
-import ./samples {
-  adding, amend, ask, body, code_of, edition_for, fetch_parts, field, renumbering, replacing,
-}
+import ./samples { adding, amend, ask, body, code_of, fetch_parts, field, renumbering, replacing }
 
 test "the replies' bodies join into the text, and say when they end inside a clause" {
   text = "Scope.\n{"Pipe shall be sleeved. ".repeat(40)}\nTest it.\n"
-  replies = fetch_parts(code_of([("1", text)], []), "1 2020-01-01")
+  replies = fetch_parts(code_of([("1", text)]), "1 2020-01-01")
   expect replies.map(reply => field(reply, "part")) == ["1/3", "2/3", "3/3"]
   expect replies.map(reply => field(reply, "clause-continues")) == ["no", "yes", "no"]
   expect replies.map(reply => body(reply)).join("")
-    == "{text}\nEdition: Model Code, in force from 2018-01-01\n"
+    == "{text}\nEdition: Code 2018, in force from 2018-01-01\n"
 }
 
 test "a clause continues wherever it's cut, even with no space there" {
@@ -19,14 +17,14 @@ test "a clause continues wherever it's cut, even with no space there" {
     ("x.".repeat(450), 800),
     ("pipe ".repeat(180), 800),
   )
-  replies = fetch_parts(code_of([("1", clause)], []), "1 2020-01-01")
+  replies = fetch_parts(code_of([("1", clause)]), "1 2020-01-01")
   expect body(replies[0]).size == first_size
   expect replies.map(reply => field(reply, "clause-continues")) == ["yes", "no"]
   expect replies.map(reply => field(reply, "exceptions-follow")) == ["maybe", "no"]
 }
 
 test "a part has to exist, and to be asked for with the answer's digest" {
-  code = code_of([("1", "Scope.")], [])
+  code = code_of([("1", "Scope.")])
   first = ask(code, "1 2020-01-01")
   digest = field(first, "digest")
   expect ask(code, "1 2020-01-01 1 {digest}") == first
@@ -46,10 +44,10 @@ fn warnings(code: Code) -> List<Text> {
 }
 
 test "if a section has an exception, each part before the end of its wording says so" {
-  expect warnings(code_of([("1", "{filler}\n{filler}")], [])) == ["maybe", "no"]
-  expect warnings(code_of([("1", "{filler}\n{filler}\n{filler}\nException: Sheds.")], []))
+  expect warnings(code_of([("1", "{filler}\n{filler}")])) == ["maybe", "no"]
+  expect warnings(code_of([("1", "{filler}\n{filler}\n{filler}\nException: Sheds.")]))
     == ["yes", "yes", "no"]
-  expect warnings(code_of([("1", "{filler}\n{filler}Except sheds.\n{filler}")], []))
+  expect warnings(code_of([("1", "{filler}\n{filler}Except sheds.\n{filler}")]))
     == ["yes", "yes", "no"]
 }
 
@@ -61,25 +59,25 @@ test "an exception in the next part is never denied, however it's worded" {
     ("This section shall not apply to sheds.", "maybe"),
     ("Exception: Sheds of any size.", "yes"),
   )
-  expect warnings(code_of([("1", "{long_clause}\n{exception}")], [])) == [expected, "no"]
+  expect warnings(code_of([("1", "{long_clause}\n{exception}")])) == [expected, "no"]
 }
 
 test "no exceptions follow if only the history does" {
-  code = code_of([("1", long_clause)], [])
+  code = code_of([("1", long_clause)])
   expect warnings(code) == ["no", "no"]
   expect body(fetch_parts(code, "1 2020-01-01")[1])
-    == "Edition: Model Code, in force from 2018-01-01\n"
+    == "Edition: Code 2018, in force from 2018-01-01\n"
 }
 
 test "a clause's line break is part of the wording" {
   (opening, expected) = each(("", "maybe"), ("Except", "yes"))
-  expect warnings(code_of([("1", opening.pad_end(799, 'x'))], [])) == ["no", "no"]
-  expect warnings(code_of([("1", opening.pad_end(800, 'x'))], [])) == [expected, "no"]
+  expect warnings(code_of([("1", opening.pad_end(799, 'x'))])) == ["no", "no"]
+  expect warnings(code_of([("1", opening.pad_end(800, 'x'))])) == [expected, "no"]
 }
 
 test "a part that ends inside an exception, or inside a list of them, says that exceptions follow" {
-  expect warnings(code_of([("1", "Except in sheds, {filler}{filler}")], [])) == ["yes", "no"]
-  expect warnings(code_of([("1", "Exceptions:\n1. {filler}\n2. {filler}")], [])) == ["yes", "no"]
+  expect warnings(code_of([("1", "Except in sheds, {filler}{filler}")])) == ["yes", "no"]
+  expect warnings(code_of([("1", "Exceptions:\n1. {filler}\n2. {filler}")])) == ["yes", "no"]
 }
 
 test "a list of exceptions is warned of even if an ordinary sentence opens it" {
@@ -88,7 +86,7 @@ test "a list of exceptions is warned of even if an ordinary sentence opens it" {
     "Sheds are exempt where both conditions are met.",
     "Work exempt from permit.\nA permit shall not be required for:",
   )
-  expect warnings(code_of([("1", "{opening}\n1. {filler}\n2. {filler}")], [])) == ["yes", "no"]
+  expect warnings(code_of([("1", "{opening}\n1. {filler}\n2. {filler}")])) == ["yes", "no"]
 }
 
 test "the warning goes by the amended wording, and not by the history" {
@@ -101,7 +99,7 @@ test "the warning goes by the amended wording, and not by the history" {
 }
 
 test "a request that's too short is told to pad, in no more than three times its size" {
-  code = code_of([("1", "Scope.")], [])
+  code = code_of([("1", "Scope.")])
   request = each("CITE ", "CITE 1 2020-01-01".pad_end(399))
   replies = replies_to(code, request)
   expect replies == ["ERROR pad 400\n"] and replies[0].size <= 3 * request.size
@@ -109,13 +107,13 @@ test "a request that's too short is told to pad, in no more than three times its
 
 test "the longest number and a full part fit in a datagram" {
   number = "9".repeat(32)
-  reply = ask(code_of([(number, "a".repeat(5000))], []), "{number} 2020-01-01")
+  reply = ask(code_of([(number, "a".repeat(5000))]), "{number} 2020-01-01")
   expect body(reply).size == 800 and reply.size <= 1200
 }
 
 test "any request gets a reply" (arguments: List<u8>) {
   datagram = concat(["CITE ", arguments, " ".repeat(min_request_size)])
-  expect replies_to(code_of([("1", "Scope.")], []), datagram).size == 1
+  expect replies_to(code_of([("1", "Scope.")]), datagram).size == 1
 }
 
 fn ask_for_all(code: Code, number_and_date: Str, size: Size = 1200) -> List<Text> {
@@ -124,10 +122,8 @@ fn ask_for_all(code: Code, number_and_date: Str, size: Size = 1200) -> List<Text
 
 fn total_size(replies: [Text]) -> Int { replies.sum(reply => reply.size) }
 
-fn code_2018_with(clauses: Str) -> Code { Code([edition_for(2018, [("1", "", clauses)])], []) }
-
 test "ALL gets the parts in order, each with its own header" {
-  code = code_2018_with(["a", "b", "c"].map(letter => letter.repeat(500)).join("\n"))
+  code = code_of([("1", ["a", "b", "c"].map(letter => letter.repeat(500)).join("\n"))])
   replies = ask_for_all(code, "1 2020-01-01")
   expect replies.map(reply => reply.size) == [663, 663, 706]
   expect replies.all(reply => field(reply, "digest") == "83693967096e530b")
@@ -136,14 +132,14 @@ test "ALL gets the parts in order, each with its own header" {
 }
 
 test "with ALL, a part still says that its clause continues and that exceptions follow" {
-  replies = ask_for_all(code_2018_with("{"a".repeat(900)}\nException: Sheds."), "1 2020-01-01")
+  replies = ask_for_all(code_of([("1", "{"a".repeat(900)}\nException: Sheds.")]), "1 2020-01-01")
   expect replies.map(reply => reply.size) == [961, 324]
   expect replies.map(reply => field(reply, "clause-continues")) == ["yes", "no"]
   expect replies.map(reply => field(reply, "exceptions-follow")) == ["yes", "no"]
 }
 
 test "ALL gets a part that brings the total to just three times the request, and no more" {
-  code = code_2018_with("a".repeat(902) + "\nException: Sheds.")
+  code = code_of([("1", "a".repeat(902) + "\nException: Sheds.")])
   alone = fetch_parts(code, "1 2020-01-01")
   expect alone.size == 2 and total_size(alone) == 3 * 429
   expect ask_for_all(code, "1 2020-01-01", 429) == alone
@@ -151,7 +147,7 @@ test "ALL gets a part that brings the total to just three times the request, and
 }
 
 test "ALL doesn't skip a part to send a shorter one" {
-  code = code_2018_with("a".repeat(1600))
+  code = code_of([("1", "a".repeat(1600))])
   alone = fetch_parts(code, "1 2020-01-01")
   expect alone.size == 3 and alone[0].size + alone[2].size <= 3 * 400
   expect ask_for_all(code, "1 2020-01-01", 400) == alone[..1]
@@ -159,7 +155,7 @@ test "ALL doesn't skip a part to send a shorter one" {
 
 test "the largest request for ALL gets three full parts, even with the longest number" {
   number = "9".repeat(32)
-  replies = ask_for_all(code_of([(number, "a".repeat(50_000))], []), "{number} 2020-01-01")
+  replies = ask_for_all(code_of([(number, "a".repeat(50_000))]), "{number} 2020-01-01")
   expect replies.map(reply => field(reply, "part")) == ["1/63", "2/63", "3/63"]
 }
 
@@ -170,14 +166,14 @@ test "ALL gets as many of the parts that come one by one as its size allows" (
   sizes: List<ClauseSize>,
   request_size: RequestSize,
 ) {
-  code = code_2018_with(sizes.map(size => "a".repeat(size)).join("\n"))
+  code = code_of([("1", sizes.map(size => "a".repeat(size)).join("\n"))])
   var expected = fetch_parts(code, "1 2020-01-01")
   while total_size(expected) > 3 * request_size { expected.pop() }
   expect not expected.is_empty() and ask_for_all(code, "1 2020-01-01", request_size) == expected
 }
 
 test "ALL can't stand for a part or a digest, but it can be a section's number" {
-  code = code_of([("ALL", "Scope.")], [])
+  code = code_of([("ALL", "Scope.")])
   expect ask(code, "ALL 2020-01-01 {each("ALL 1", "1 ALL", "2 ALL", "All", "ALL.")}")
     == "ERROR bad-request\n"
   expect field(ask(code, "ALL 2020-01-01"), "status") == "in-force"
@@ -207,7 +203,7 @@ test "a reused number says so, and what became of its earlier section, however i
   reply = ask(code, "1 2020-01-01")
   expect field(reply, "number-reused") == "yes" and field(reply, "unapplied") == "0"
   expect body(reply).starts_with("b\n")
-  expect body(reply).contains("\n2019-01-01 Ordinance 7: {fate} (a different section)\n")
+  expect body(reply).contains("\n2019-01-01 Ordinance 19-1: {fate} (a different section)\n")
 }
 
 test "an ordinance that's pasted twice repeals only one section" {
@@ -231,10 +227,10 @@ test "an amendment is a repeat even if the first failed, and others came between
   expect body(reply) == """
     Use steel or lead pipe.
 
-    Edition: Model Code, in force from 2018-01-01
-    2019-01-01 Ordinance 7: NOT APPLIED, as its target wording was missing: in 605.3, delete " or lead"
-    2019-01-01 Ordinance 7: in 605.3, insert " or lead" after "steel"
-    2019-01-01 Ordinance 7: NOT APPLIED, as it repeats an earlier amendment: in 605.3, delete " or lead"
+    Edition: Code 2018, in force from 2018-01-01
+    2019-01-01 Ordinance 19-1: NOT APPLIED, as its target wording was missing: in 605.3, delete " or lead"
+    2019-01-01 Ordinance 19-1: in 605.3, insert " or lead" after "steel"
+    2019-01-01 Ordinance 19-1: NOT APPLIED, as it repeats an earlier amendment: in 605.3, delete " or lead"
 
     """
 }

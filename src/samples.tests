@@ -7,19 +7,7 @@ import ./protocol
 
 pub fn date(text: Str) -> Date { Date.parse(text) else panic("a test's date is valid") }
 
-// Each section is its number and its clauses, one on each line.
-pub fn edition_of(sections: [(Str, Str)]) -> Edition {
-  Edition {
-    title: "Model Code",
-    effective: date("2018-01-01"),
-    sections: sections.map(((number, text)) => Section {
-      number: Number(number),
-      clauses: lines(text),
-    }),
-  }
-}
-
-// Each section is its number, its `formerly` or an empty text, and its clauses.
+// Each section is its number, its `formerly` or an empty text, and its clauses, one on each line.
 pub fn edition_for(year: Int, sections: [(Str, Str, Str)]) -> Edition {
   Edition {
     title: Line("Code {year}"),
@@ -34,12 +22,18 @@ pub fn edition_for(year: Int, sections: [(Str, Str, Str)]) -> Edition {
 
 pub fn lines(text: Str) -> List<Line> { text.lines().map(line => Line(line)) }
 
-pub fn code_of(sections: [(Str, Str)], amendments: [Amendment]) -> Code {
-  Code([edition_of(sections)], amendments)
+// A code whose only edition is Code 2018. Each section is its number and its clauses.
+pub fn code_of(sections: [(Str, Str)], amendments: [Amendment] = []) -> Code {
+  Code([edition_for(2018, sections.map(((number, text)) => (number, "", text)))], amendments)
 }
 
-pub fn amend(effective: Str, section: Str, change: Change) -> Amendment {
-  Amendment { ordinance: "7", effective: date(effective), section: Number(section), change }
+pub fn amend(effective: Str, section: Str, change: Change, ordinance: Str = "19-1") -> Amendment {
+  Amendment {
+    ordinance: Line(ordinance),
+    effective: date(effective),
+    section: Number(section),
+    change,
+  }
 }
 
 pub fn replacing(target: Str, wording: Str) -> Change {

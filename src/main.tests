@@ -14,12 +14,32 @@ const sample_edition = """
   ]}
   """
 
-const sample_amendments = """
-  [\{"ordinance": "19-14", "effective": "2019-07-01", "section": "305.4",
-    "change": \{"action": "replace", "target": "12 inches", "wording": "18 inches"}},
-   \{"ordinance": "21-3", "effective": "2021-02-01", "section": "305.4",
-    "change": \{"action": "delete", "target": "12 inches"}}]
+// Code 2018, where each section is its number and its one clause.
+fn edition_json(sections: [(Str, Str)]) -> Text {
+  listed = sections.map(((number, clause)) => """
+    \{"number": "{number}", "clauses": [{json.encode(Text(clause))}]}
+    """)
   """
+    \{"title": "Code 2018", "effective": "2018-01-01", "sections": [{listed.join(",")}]}
+    """
+}
+
+// `change` is the action's name and its other fields. The keys are typed out, and not encoded from
+// an Amendment, so that a test fails if the file's format changes.
+fn amendment_json(effective: Str, section: Str, change: Str, ordinance: Str = "19-1") -> Text {
+  """
+    \{"ordinance": "{ordinance}", "effective": "{effective}", "section": "{section}",
+      "change": \{"action": {change}}}
+    """
+}
+
+const to_18_inches = `"replace", "target": "12 inches", "wording": "18 inches"`
+const deeper_pipe = amendment_json("2019-07-01", "305.4", to_18_inches, ordinance: "19-14")
+
+const stale_deletion =
+  amendment_json("2021-02-01", "305.4", `"delete", "target": "12 inches"`, ordinance: "21-3")
+
+const sample_amendments = "[{deeper_pipe},\n{stale_deletion}]"
 
 const edition_names: [Str] = ["edition.json", "another.json"]
 
@@ -32,16 +52,16 @@ fn files_of(editions: [Str], amendments: Str) -> List<(Str, [u8])> {
     + [("amendments.json", amendments.bytes)]
 }
 
-fn with_editions(editions: [Str], amendments: Str, scenario: fn()) {
+fn with_server(
+  editions: [Str] = [sample_edition],
+  amendments: Str = sample_amendments,
+  scenario: fn(),
+) {
   line = arguments_for(editions)
   scenarios.run(main, settings: line.words().list(), files: files_of(editions, amendments), () => {
     udp_connect_to("handheld", 8090)
     scenario()
   })
-}
-
-fn with_server(edition: Str = sample_edition, amendments: Str = sample_amendments, scenario: fn()) {
-  with_editions([edition], amendments, scenario)
 }
 
 // Pads a request and sends it. Returns the reply, or an empty text if there's none.
@@ -55,20 +75,20 @@ fn restart_with(amendments: Str) {
   scenarios.start(arguments.words().map(word => Text(word)))
 }
 
-// Expects the server to refuse these files, and returns what it says.
-fn refusal_of(editions: [Str], amendments: Str) -> Text {
+// Expects the server to refuse these files, or else this command line, and returns what it says.
+fn refusal(
+  editions: [Str] = [sample_edition],
+  amendments: Str = sample_amendments,
+  line: Str? = none,
+) -> Text {
   var message = ""
   scenarios.run(main, autostart: false, files: files_of(editions, amendments), () => {
-    ended = run_command(arguments_for(editions))
-    expect ended.exit_code == 2
+    ended = run_command(line else arguments_for(editions))
+    expect ended.exit_code == 2 and not ended.stdout.contains("listening")
     message = ended.stderr
   })
 
   message
-}
-
-fn refusal(edition: Str, amendments: Str = sample_amendments) -> Text {
-  refusal_of([edition], amendments)
 }
 
 test "a handheld gets the wording and the history for its permit's date" {
@@ -104,13 +124,7 @@ test "an amendment whose target is missing is reported to the handheld and to th
 }
 
 test "every amendment that fails is logged at the start, whatever the reason" {
-  edition = """
-    \{"title": "Code", "effective": "2018-01-01", "sections": [
-      \{"number": "1", "clauses": ["A pipe and a pipe."]},
-      \{"number": "2", "clauses": ["B."]},
-      \{"number": "3", "clauses": ["C."]}
-    ]}
-    """
+  edition = edition_json([("1", "A pipe and a pipe."), ("2", "B."), ("3", "C.")])
   amendments = [
     ("1", `"renumber", "to": "2"`),
     ("1", `"delete", "target": "pipe"`),
@@ -119,11 +133,8 @@ test "every amendment that fails is logged at the start, whatever the reason" {
     ("3", `"delete_section"`),
     ("3", `"delete", "target": "C"`),
     ("3", `"delete_section"`),
-  ].map(((section, change)) => """
-    \{"ordinance": "19-1", "effective": "2019-01-01", "section": "{section}",
-     "change": \{"action": {change}}}
-    """)
-  with_server(edition, "[{amendments.join(",")}]", () => {
+  ].map(((section, change)) => amendment_json("2019-01-01", section, change))
+  with_server([edition], "[{amendments.join(",")}]", () => {
     expect scenarios.Checkpoint {}.log_lines().filter(line => line.contains("Ordinance"))
       == [
         "that number was in use: renumber 1 as 2",
@@ -136,18 +147,16 @@ test "every amendment that fails is logged at the start, whatever the reason" {
   })
 }
 
-const steel_edition = """
-  \{"title": "Code", "effective": "2018-01-01",
-   "sections": [\{"number": "605.3", "clauses": ["Use steel pipe."]}]}
-  """
+const steel_edition = edition_json([("605.3", "Use steel pipe.")])
 
-const copper_insertion = """
-  \{"ordinance": "19-1", "effective": "2019-01-01", "section": "605.3",
-   "change": \{"action": "insert_after", "target": "steel", "wording": " or copper"}}
-  """
+const copper_insertion = amendment_json(
+  "2019-01-01",
+  "605.3",
+  `"insert_after", "target": "steel", "wording": " or copper"`,
+)
 
 test "an amendment that's entered twice is applied once, and the repeat is reported" {
-  with_server(steel_edition, "[{copper_insertion}, {copper_insertion}]", () => {
+  with_server([steel_edition], "[{copper_insertion}, {copper_insertion}]", () => {
     instruction = `in 605.3, insert " or copper" after "steel"`
     warning =
       "2019-01-01 Ordinance 19-1: NOT APPLIED, as it repeats an earlier amendment: {instruction}"
@@ -156,7 +165,7 @@ test "an amendment that's entered twice is applied once, and the repeat is repor
     expect body(reply) == """
       Use steel or copper pipe.
 
-      Edition: Code, in force from 2018-01-01
+      Edition: Code 2018, in force from 2018-01-01
       2019-01-01 Ordinance 19-1: {instruction}
       {warning}
 
@@ -176,7 +185,7 @@ test "amendments that differ in any field both apply" {
     ("steel", "pipe", "Use steel or copper pipe or copper."),
     ("insert_after", "insert_before", "Use  or coppersteel or copper pipe."),
   )
-  with_server(steel_edition, "[{copper_insertion}, {copper_insertion.replace(from, to)}]", () => {
+  with_server([steel_edition], "[{copper_insertion}, {copper_insertion.replace(from, to)}]", () => {
     reply = send("CITE 605.3 2020-01-01")
     expect field(reply, "unapplied") == "0" and body(reply).starts_with("{wording}\n\n")
   })
@@ -199,16 +208,13 @@ test "an amendment to a piece of a range, a hyphenated word or a ratio is report
     (`Slope the drain 1/4":12".`, [`1/4"`, `12"`]),
   )
   target = each(targets)
-  edition = steel_edition.replace(`"Use steel pipe."`, json.encode(Text(clause)))
-  amendment = """
-    \{"ordinance": "19-1", "effective": "2019-01-01", "section": "605.3",
-     "change": \{"action": "replace", "target": {json.encode(Text(target))}, "wording": "X"}}
-    """
-  with_server(edition, "[{amendment}]", () => {
+  change = `"replace", "wording": "X", "target": ` + json.encode(Text(target))
+  amendment = amendment_json("2019-01-01", "605.3", change)
+  with_server([edition_json([("605.3", clause)])], "[{amendment}]", () => {
     warning = "2019-01-01 Ordinance 19-1: NOT APPLIED, as its target wording was missing: "
       + "in 605.3, replace \"{target}\" with \"X\""
     reply = send("CITE 605.3 2020-01-01")
-    expect body(reply) == "{clause}\n\nEdition: Code, in force from 2018-01-01\n{warning}\n"
+    expect body(reply) == "{clause}\n\nEdition: Code 2018, in force from 2018-01-01\n{warning}\n"
     expect field(reply, "unapplied") == "1" and scenarios.Checkpoint {}.was_logged(warning)
   })
 }
@@ -245,24 +251,24 @@ test "a request has to be from 400 to 1,200 bytes" {
 }
 
 test "an invalid edition stops the server from starting" {
-  expect refusal(sample_edition.replace("Freezing.", " ")).contains("must be one line")
+  expect refusal([sample_edition.replace("Freezing.", " ")]).contains("must be one line")
 }
 
 test "an edition can't use a number twice" {
   twice =
     sample_edition.replace(`"sections": [`, `"sections": [{"number": "305.4", "clauses": []},`)
-  expect refusal(twice).contains("two sections numbered 305.4")
+  expect refusal([twice]).contains("two sections numbered 305.4")
 }
 
 test "an amendment that's older than the edition stops the server from starting" {
-  expect refusal(sample_edition, sample_amendments.replace("2021-02-01", "2017-12-31"))
+  expect refusal(amendments: sample_amendments.replace("2021-02-01", "2017-12-31"))
     .contains("ordinance 21-3 takes effect before the edition does")
 }
 
 test "an amendment that's misspelled stops the server from starting" {
-  expect refusal(sample_edition, sample_amendments.replace(`"delete"`, `"remove"`))
+  expect refusal(amendments: sample_amendments.replace(`"delete"`, `"remove"`))
     .contains("change must be")
-  expect refusal(sample_edition, sample_amendments.replace(`"target"`, `"where"`))
+  expect refusal(amendments: sample_amendments.replace(`"target"`, `"where"`))
     .contains(":2: the name at column 35 isn't allowed")
 }
 
@@ -282,15 +288,10 @@ const code_2024 = """
   ]}
   """
 
-const deeper_pipe = """
-  \{"ordinance": "19-14", "effective": "2019-07-01", "section": "305.4",
-   "change": \{"action": "replace", "target": "12 inches", "wording": "18 inches"}}
-  """
-
 test "a permit from before an edition gets the same reply as if that hadn't been adopted" {
   requests = ["CITE 305.4 2017-12-31", "CITE 305.4 2023-12-31", "CITE 305.6 2023-12-31"]
   var replies = List<Text>()
-  with_server(code_2018, "[{deeper_pipe}]", () => {
+  with_server([code_2018], "[{deeper_pipe}]", () => {
     replies = requests.map(request => send(request))
   })
 
@@ -300,7 +301,7 @@ test "a permit from before an edition gets the same reply as if that hadn't been
   expect body(replies[1]).starts_with("Bury pipe 18 inches.\n\n")
 
   (first, second) = each((code_2018, code_2024), (code_2024, code_2018))
-  with_editions([first, second], "[{deeper_pipe}]", () => {
+  with_server([first, second], "[{deeper_pipe}]", () => {
     expect requests.map(request => send(request)) == replies
     expect body(send("CITE 305.4 2024-01-01"))
       .starts_with("Prevent corrosion.\n\nEdition: Code 2024")
@@ -309,7 +310,7 @@ test "a permit from before an edition gets the same reply as if that hadn't been
 
 test "a new edition's answers say what lapsed, and what it renumbered or deleted" {
   (first, second) = each((code_2018, code_2024), (code_2024, code_2018))
-  with_editions([first, second], "[{deeper_pipe}]", () => expect_answers_of_2024())
+  with_server([first, second], "[{deeper_pipe}]", () => expect_answers_of_2024())
 }
 
 fn expect_answers_of_2024() {
@@ -346,11 +347,8 @@ const history_of_305_5 = """
   """
 
 test "the city keeps an amendment by enacting it again on the edition's first day" {
-  again = """
-    \{"ordinance": "23-40", "effective": "2024-01-01", "section": "305.5",
-     "change": \{"action": "replace", "target": "12 inches", "wording": "18 inches"}}
-    """
-  with_editions([code_2018, code_2024], "[{deeper_pipe}, {again}]", () => {
+  again = amendment_json("2024-01-01", "305.5", to_18_inches, ordinance: "23-40")
+  with_server([code_2018, code_2024], "[{deeper_pipe}, {again}]", () => {
     line = `2024-01-01 Ordinance 23-40: in 305.5, replace "12 inches" with "18 inches"`
     expect body(send("CITE 305.5 2024-01-01"))
       == "Bury water pipe 18 inches.\n\n{history_of_305_5}{line}\n"
@@ -358,13 +356,11 @@ test "the city keeps an amendment by enacting it again on the edition's first da
 }
 
 test "a failed amendment is always logged, but only counted while its edition governs" {
-  failures = """
-    \{"ordinance": "21-3", "effective": "2021-02-01", "section": "305.4",
-     "change": \{"action": "delete", "target": "copper"}},
-    \{"ordinance": "25-1", "effective": "2025-01-01", "section": "305.8",
-     "change": \{"action": "delete", "target": "lead"}}
-    """
-  with_editions([code_2018, code_2024], "[{deeper_pipe}, {failures}]", () => {
+  failures = [
+    amendment_json("2021-02-01", "305.4", `"delete", "target": "copper"`, ordinance: "21-3"),
+    amendment_json("2025-01-01", "305.8", `"delete", "target": "lead"`, ordinance: "25-1"),
+  ].join(",")
+  with_server([code_2018, code_2024], "[{deeper_pipe}, {failures}]", () => {
     expect scenarios.Checkpoint {}.log_lines().filter(line => line.contains("Ordinance")) == [
       `2021-02-01 Ordinance 21-3: NOT APPLIED, as its target wording was missing: in 305.4, delete "copper"`,
       `2025-01-01 Ordinance 25-1: NOT APPLIED, as the section had been deleted: in 305.8, delete "lead"`,
@@ -384,16 +380,13 @@ test "an edition that can't follow the one before stops the server from starting
     (`"number": "305.6"`, `"number": "305.4"`, "two sections numbered 305.4"),
     (`"formerly": "305.4"`, `"formerly": "305.7"`, "formerly 305.7, which the edition before"),
   )
-  renumbering = """
-    \{"ordinance": "20-2", "effective": "2020-03-01", "section": "305.4",
-     "change": \{"action": "renumber", "to": "305.7"}}
-    """
-  message = refusal_of([code_2018, code_2024.replace(from, to)], "[{each("", renumbering)}]")
+  renumbering = amendment_json("2020-03-01", "305.4", `"renumber", "to": "305.7"`)
+  message = refusal([code_2018, code_2024.replace(from, to)], "[{each("", renumbering)}]")
   expect message.contains("Code 2024") and message.contains(fault)
 }
 
 test "an edition with former numbers can be the only one" {
-  with_server(code_2024, "[]", () => {
+  with_server([code_2024], "[]", () => {
     reply = send("CITE 305.5 2024-01-01")
     expect field(reply, "number-reused") == "no"
     expect body(reply)
@@ -402,20 +395,16 @@ test "an edition with former numbers can be the only one" {
 }
 
 test "the server needs an edition" {
-  scenarios.run(main, autostart: false, () => {
-    ended = run_command(arguments.replace("--edition edition.json ", ""))
-    expect ended.exit_code == 2 and ended.stderr.contains("--edition is needed")
-  })
+  expect refusal(line: arguments.replace("--edition edition.json ", ""))
+    .contains("--edition is needed")
 }
 
 const long_clause = "{"Pipe shall be sleeved. ".repeat(20)}See below."
 
-fn long_edition() -> Text {
-  sample_edition.replace("Freezing.", "{long_clause}\", \"{long_clause}")
-}
+const long_edition = sample_edition.replace("Freezing.", "{long_clause}\", \"{long_clause}")
 
 test "handhelds that ask at once each get their own part" {
-  with_server(long_edition(), scenario: () => {
+  with_server([long_edition], scenario: () => {
     digest = field(send("CITE 305.4 2018-01-01"), "digest")
     replies = simulate(only: [], () => tasks.map_index(4, i => {
       udp_connect_to("handheld-{i}", 8090)
@@ -433,7 +422,7 @@ const example_amendments: Str = embed "../example/amendments.json"
 
 test "the server doesn't start with a second file of amendments, a second address or a stray file" {
   editions = [example_2018, example_2024]
-  with_editions(editions, example_amendments, () => {
+  with_server(editions, example_amendments, () => {
     reply = send("CITE 305.4 2021-05-03")
     expect reply.contains("at least 18 inches") and field(reply, "digest") == "9a79d7e51a0fa063"
   })
@@ -468,7 +457,7 @@ fn datagrams_for(request: Str, size: Size = 1200, from: Str = "handheld") -> Lis
 
 test "one request for ALL gets both parts, just as they come when they're asked for alone" {
   editions: List<Str> = each([example_2018], [example_2018, example_2024])
-  with_editions(editions, example_amendments, () => {
+  with_server(editions, example_amendments, () => {
     both = datagrams_for("CITE 504.7 2021-05-03 ALL")
     expect both.map(reply => reply.size) == [940, 374]
     expect both.map(reply => field(reply, "part")) == ["1/2", "2/2"]
@@ -487,7 +476,7 @@ test "ALL gets one datagram for an answer of one part, whatever its status" {
     ("CITE 999 2021-05-03", 232, "no-such-section"),
     ("CITE 305.4 2017-12-31", 235, "before-edition"),
   )
-  with_server(example_2018, example_amendments, () => {
+  with_server([example_2018], example_amendments, () => {
     replies = datagrams_for("{request} ALL", 400)
     expect replies.map(reply => (reply.size, field(reply, "status"))) == [(size, status)]
     expect replies == datagrams_for(request, 400)
@@ -495,14 +484,14 @@ test "ALL gets one datagram for an answer of one part, whatever its status" {
 }
 
 test "ALL gets the answer of the edition that governs" {
-  with_editions([example_2018, example_2024], example_amendments, () => {
+  with_server([example_2018, example_2024], example_amendments, () => {
     replies = datagrams_for("CITE 504.7 2024-05-03 ALL")
     expect replies.map(reply => (reply.size, field(reply, "part"))) == [(379, "1/1")]
   })
 }
 
 test "a request for ALL that's malformed or too short gets one error" {
-  with_server(example_2018, example_amendments, () => {
+  with_server([example_2018], example_amendments, () => {
     for ending in ["all", "ALL ALL", "ALL ec41cb212c1f7888", "2 ec41cb212c1f7888 ALL"] {
       expect datagrams_for("CITE 504.7 2021-05-03 {ending}") == ["ERROR bad-request\n"]
     }
@@ -512,7 +501,7 @@ test "a request for ALL that's malformed or too short gets one error" {
 }
 
 test "handhelds that ask for ALL at once each get what their own padding allows" {
-  with_server(example_2018, example_amendments, () => {
+  with_server([example_2018], example_amendments, () => {
     both = datagrams_for("CITE 504.7 2021-05-03 ALL")  // Their 1,314 bytes are three times 438.
     sizes = [400, 1200, 437, 438]
     replies = simulate(only: [], () => tasks.map_index(sizes.size, i => {
@@ -525,7 +514,7 @@ test "handhelds that ask for ALL at once each get what their own padding allows"
 }
 
 test "a part can be fetched after a restart, unless the answer has changed" {
-  with_server(long_edition(), scenario: () => {
+  with_server([long_edition], scenario: () => {
     request = "CITE 305.4 2020-01-01 2 {field(send("CITE 305.4 2020-01-01"), "digest")}"
     second_part = send(request)
     expect field(second_part, "part") == "2/2"

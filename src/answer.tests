@@ -136,31 +136,6 @@ test "it's shown with that section only from the day that the number finds it" {
   expect answer.text.count(early_insertion) == unapplied
 }
 
-test "a repeated addition is shown by each of its section's numbers, even if one is used again" {
-  addition = amend("2019-01-01", "5", adding("Vent each trap."))
-  code = code_of(
-    [("1", "Use steel pipe.")],
-    [
-      addition,
-      amend("2019-01-01", "5", renumbering("6")),
-      addition,
-      amend("2021-01-01", "5", adding("Cap each stub.")),
-    ],
-  )
-  (number, day, section, unapplied): (Number, Str, Str, Int) = each(
-    ("5", "2020-01-01", "6", 1),
-    ("6", "2020-01-01", "6", 1),
-    ("1", "2020-01-01", "1", 0),
-    ("5", "2021-01-01", "5", 1),
-    ("6", "2021-01-01", "6", 1),
-  )
-  line =
-    "2019-01-01 Ordinance 19-1: NOT APPLIED, as it repeats an earlier amendment: add section 5\n"
-  answer = assemble(code, number, date(day))
-  expect answer.section == section and answer.unapplied == unapplied
-  expect answer.text.count(line) == unapplied
-}
-
 test "an earlier edition's amendment is marked as lapsed, or left out if it failed" {
   code = Code(
     [edition_for(2018, [("1", "", "Use steel.")]), edition_for(2024, [("1", "", "Use pipe.")])],

@@ -66,32 +66,6 @@ test "an amendment that can't be applied changes nothing, is reported, and doesn
   expect code.problems("2", "2020-01-01") == [:no_such_section]
 }
 
-test "a repeat is reported as one, whatever else would have stopped it" {
-  (section, change): (Str, Change) = each(
-    ("9", :delete_section),
-    ("1", :delete_section),
-    ("3", adding("b")),
-    ("1", renumbering("2")),
-    ("1", replacing("c", "x")),
-    ("1", replacing("a", "x")),
-  )
-  amendment = amend("2019-01-01", section, change)
-  code = code_of([("1", "a a"), ("2", "b")], [amendment, amendment, amendment])
-  expect code.problems(section, "2019-01-01")[1..] == [:repeated, :repeated]
-}
-
-test "the same change under a section's old and new numbers isn't a repeat" {
-  code = code_of(
-    [("1", "a")],
-    [
-      amend("2019-01-01", "1", renumbering("2")),
-      amend("2019-01-01", "1", replacing("a", "a b")),
-      amend("2019-01-01", "2", replacing("a", "a b")),
-    ],
-  )
-  expect code.wording("2", "2019-01-01") == "a b b"
-}
-
 test "an amendment can't be older than the edition" {
   expect code_of(
     [("1", "a")],

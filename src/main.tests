@@ -15,7 +15,7 @@ const sample_edition = """
   """
 
 // Code 2018, where each section is its number and its one clause.
-fn edition_json(sections: [(Str, Str)]) -> Text {
+pub fn edition_json(sections: [(Str, Str)]) -> Text {
   listed = sections.map(((number, clause)) => """
     \{"number": "{number}", "clauses": [{json.encode(Text(clause))}]}
     """)
@@ -26,7 +26,7 @@ fn edition_json(sections: [(Str, Str)]) -> Text {
 
 // `change` is the action's name and its other fields. The keys are typed out, and not encoded from
 // an Amendment, so that a test fails if the file's format changes.
-fn amendment_json(effective: Str, section: Str, change: Str, ordinance: Str = "19-1") -> Text {
+pub fn amendment_json(effective: Str, section: Str, change: Str, ordinance: Str = "19-1") -> Text {
   """
     \{"ordinance": "{ordinance}", "effective": "{effective}", "section": "{section}",
       "change": \{"action": {change}}}
@@ -52,7 +52,7 @@ fn files_of(editions: [Str], amendments: Str) -> List<(Str, [u8])> {
     + [("amendments.json", amendments.bytes)]
 }
 
-fn with_server(
+pub fn with_server(
   editions: [Str] = [sample_edition],
   amendments: Str = sample_amendments,
   scenario: fn(),
@@ -65,7 +65,7 @@ fn with_server(
 }
 
 // Pads a request and sends it. Returns the reply, or an empty text if there's none.
-fn send(request: Str, from: Str = "handheld") -> Text {
+pub fn send(request: Str, from: Str = "handheld") -> Text {
   write_bytes(from, request.pad_end(400), 1s).bytes().utf8_lossy()
 }
 
@@ -144,50 +144,6 @@ test "every amendment that fails is logged at the start, whatever the reason" {
         `the section had been deleted: in 3, delete "C"`,
         "it repeats an earlier amendment: delete section 3",
       ].map(failure => "2019-01-01 Ordinance 19-1: NOT APPLIED, as {failure}")
-  })
-}
-
-const steel_edition = edition_json([("605.3", "Use steel pipe.")])
-
-const copper_insertion = amendment_json(
-  "2019-01-01",
-  "605.3",
-  `"insert_after", "target": "steel", "wording": " or copper"`,
-)
-
-test "an amendment that's entered twice is applied once, and the repeat is reported" {
-  with_server([steel_edition], "[{copper_insertion}, {copper_insertion}]", () => {
-    instruction = `in 605.3, insert " or copper" after "steel"`
-    warning =
-      "2019-01-01 Ordinance 19-1: NOT APPLIED, as it repeats an earlier amendment: {instruction}"
-    reply = send("CITE 605.3 2020-01-01")
-    expect field(reply, "unapplied") == "1"
-    expect body(reply) == """
-      Use steel or copper pipe.
-
-      Edition: Code 2018, in force from 2018-01-01
-      2019-01-01 Ordinance 19-1: {instruction}
-      {warning}
-
-      """
-    expect scenarios.Checkpoint {}.was_logged(warning)
-
-    earlier = send("CITE 605.3 2018-12-31")
-    expect field(earlier, "unapplied") == "0" and body(earlier).starts_with("Use steel pipe.\n\n")
-  })
-}
-
-test "amendments that differ in any field both apply" {
-  (from, to, wording) = each(
-    ("19-1", "19-2", "Use steel or copper or copper pipe."),
-    ("2019-01-01", "2019-01-02", "Use steel or copper or copper pipe."),
-    ("or copper", "or Copper", "Use steel or Copper or copper pipe."),
-    ("steel", "pipe", "Use steel or copper pipe or copper."),
-    ("insert_after", "insert_before", "Use  or coppersteel or copper pipe."),
-  )
-  with_server([steel_edition], "[{copper_insertion}, {copper_insertion.replace(from, to)}]", () => {
-    reply = send("CITE 605.3 2020-01-01")
-    expect field(reply, "unapplied") == "0" and body(reply).starts_with("{wording}\n\n")
   })
 }
 

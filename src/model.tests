@@ -9,11 +9,11 @@ import ./samples {
   adding, amend, body, date, edition_for, fetch_parts, field, lines, renumbering, replacing,
 }
 
-type Label = one | two | three
-type Word = pipe | tube | hose
-type Year = Int where 2018 <= it <= 2021
+pub type Label = one | two | three
+pub type Word = pipe | tube | hose
+pub type Year = Int where 2018 <= it <= 2021
 
-type Action =
+pub type Action =
   | add(Word)
   | rewrite(Word)
   | repeal
@@ -24,13 +24,13 @@ type Action =
   | delete(Word)
   | replace(target: Word, word: Word)
 
-data Step { ordinance: u8, year: Year, label: Label, action: Action }
+pub data Step { ordinance: u8, year: Year, label: Label, action: Action }
 
 data Outcome { step: Step, problem: Problem? }
 
 // A later edition, which takes effect on the same day as that year's amendments.
-data Printed { label: Label, formerly: Label?, word: Word }
-data Printing { year: Year, sections: List<Printed> }
+pub data Printed { label: Label, formerly: Label?, word: Word }
+pub data Printing { year: Year, sections: List<Printed> }
 
 // What an edition did to a page. With no `to`, it took the page out.
 data Shift { year: Year, page: Int, from: Label, to: Label? }
@@ -204,7 +204,7 @@ fn amendment_for(step: Step) -> Amendment {
 }
 
 // Keeps one edition for each later year, and leaves out of it just what the server would refuse.
-fn adoptable(drawn: [Printing]) -> List<Printing> {
+pub fn adoptable(drawn: [Printing]) -> List<Printing> {
   var printings = List<Printing>(), printed: List<Label> = [:one, :two]
   for year in 2019..=2021 {
     printing = drawn.first_where(found => found.year == year) else continue
@@ -229,7 +229,7 @@ fn dated_edition(year: Year, sections: [(Str, Str, Str)]) -> Edition {
 }
 
 // The editions are given latest first.
-fn code_for(printings: [Printing], steps: [Step]) -> Code {
+pub fn code_for(printings: [Printing], steps: [Step]) -> Code {
   later = printings.reversed().map(
     printing => dated_edition(
       printing.year,
@@ -308,7 +308,7 @@ fn Binder.expect_replies(self, label: Label, replies: [Text]) {
 }
 
 // Each paste chooses a step, and a later place at which to enter it again.
-fn with_repeats(steps: [Step], pastes: [(u8, u8)]) -> List<Step> {
+pub fn with_repeats(steps: [Step], pastes: [(u8, u8)]) -> List<Step> {
   if steps.is_empty() { return [] }
   var file = copy steps
   for (source, distance) in pastes {
@@ -371,22 +371,6 @@ test "an answer is just what it would be without the later amendments and editio
     for label in Label.all {
       number = Number(label.name)
       expect answer.assemble(code, number, eve) == answer.assemble(earlier, number, eve)
-    }
-  }
-}
-
-test "entering amendments again changes no section's wording or number" (
-  steps: List<Step>,
-  pastes: List<(u8, u8)>,
-  later: List<Printing>,
-) {
-  printings = adoptable(each([], later))
-  once = code_for(printings, steps)
-  again = code_for(printings, with_repeats(steps, pastes))
-  for year in 2018..=2021 {
-    day = date("{year}-07-01")
-    for label in Label.all {
-      expect again.look_up(label.name, day).version == once.look_up(label.name, day).version
     }
   }
 }

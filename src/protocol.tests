@@ -1,4 +1,3 @@
-import ./amendment { Amendment, Edit, Target }
 import ./samples { adding, amend, ask, body, code_of, fetch_parts, field, renumbering, replacing }
 
 test "the replies' bodies join into the text, and say when they end inside a clause" {
@@ -204,33 +203,4 @@ test "a reused number says so, and what became of its earlier section, however i
   expect field(reply, "number-reused") == "yes" and field(reply, "unapplied") == "0"
   expect body(reply).starts_with("b\n")
   expect body(reply).contains("\n2019-01-01 Ordinance 19-1: {fate} (a different section)\n")
-}
-
-test "an ordinance that's pasted twice repeals only one section" {
-  ordinance: List<Amendment> = [
-    amend("2019-01-01", "305.4", :delete_section),
-    amend("2019-01-01", "305.5", renumbering("305.4")),
-  ]
-  code = code_of([("305.4", "Freezing."), ("305.5", "Waterproofing.")], ordinance + ordinance)
-  reply = ask(code, "305.4 2020-01-01")
-  expect field(reply, "status") == "in-force" and body(reply).starts_with("Waterproofing.\n\n")
-  expect field(reply, "number-reused") == "yes" and field(reply, "unapplied") == "2"
-}
-
-test "an amendment is a repeat even if the first failed, and others came between them" {
-  deletion = amend("2019-01-01", "605.3", :delete(Target { target: " or lead" }))
-  insertion =
-    amend("2019-01-01", "605.3", :insert_after(Edit { target: "steel", wording: " or lead" }))
-  code = code_of([("605.3", "Use steel pipe.")], [deletion, insertion, deletion])
-  reply = ask(code, "605.3 2020-01-01")
-  expect field(reply, "unapplied") == "2"
-  expect body(reply) == """
-    Use steel or lead pipe.
-
-    Edition: Code 2018, in force from 2018-01-01
-    2019-01-01 Ordinance 19-1: NOT APPLIED, as its target wording was missing: in 605.3, delete " or lead"
-    2019-01-01 Ordinance 19-1: in 605.3, insert " or lead" after "steel"
-    2019-01-01 Ordinance 19-1: NOT APPLIED, as it repeats an earlier amendment: in 605.3, delete " or lead"
-
-    """
 }

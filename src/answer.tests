@@ -124,7 +124,7 @@ test "a failed amendment is shown with the section that later takes its number, 
     """
 }
 
-test "it's shown with that section only from the day that the number finds it" {
+test "a failed amendment is shown with a section only from the day that its number finds it" {
   (number, day, status, unapplied): (Number, Str, Status, Int) = each(
     ("1", "2019-05-31", :in_force, 0),
     ("7", "2019-05-31", :no_such_section, 1),

@@ -9,7 +9,7 @@ fn Code.problems(self, number: Str, day: Str) -> List<Problem?> {
   @look_up(number, date(day)).history.map(entry => entry.problem)
 }
 
-test "each kind of change to the wording" {
+test "each kind of change edits its own section's wording, and no other's" {
   (change, expected): (Change, Str) = each(
     (:insert_before(Edit { target: "pipe", wording: "steel " }), "Use steel pipe.\nTest it."),
     (:insert_after(Edit { target: "pipe", wording: " or tube" }), "Use pipe or tube.\nTest it."),
@@ -66,7 +66,7 @@ test "an amendment that can't be applied changes nothing, is reported, and doesn
   expect code.problems("2", "2020-01-01") == [:no_such_section]
 }
 
-test "an amendment can't be older than the edition" {
+test "an amendment can't be older than the only edition" {
   expect code_of(
     [("1", "a")],
     [amend("2017-12-31", "1", replacing("a", "b"))],

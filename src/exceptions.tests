@@ -8,7 +8,7 @@ test "an exception may be within a sentence" {
   )
 }
 
-test "the start of a list of exceptions is one" {
+test "the start of a list of exceptions counts as an exception" {
   opening = each(
     "Exceptions:",
     "EXCEPTIONS",

@@ -1,4 +1,4 @@
-// These tests run the real main on a simulated network and clock.
+// These tests run the real main on a simulated network and clock. repeats.tests has a few more.
 import json
 import tasks
 import server/scenarios { checkpoint, run_command, send_sigterm, udp_connect_to, write_bytes }
@@ -6,7 +6,7 @@ import ./samples { body, field }
 
 with scenarios
 
-const arguments = "--listen 127.0.0.1:8090 --edition edition.json --amendments amendments.json"
+// Files for the server
 
 const sample_edition = """
   \{"title": "Model Code 2018", "effective": "2018-01-01", "sections": [
@@ -40,6 +40,30 @@ const stale_deletion =
   amendment_json("2021-02-01", "305.4", `"delete", "target": "12 inches"`, ordinance: "21-3")
 
 const sample_amendments = "[{deeper_pipe},\n{stale_deletion}]"
+
+const code_2018 = """
+  \{"title": "Code 2018", "effective": "2018-01-01", "sections": [
+    \{"number": "305.4", "clauses": ["Bury pipe 12 inches."]},
+    \{"number": "305.5", "clauses": ["Seal openings."]},
+    \{"number": "305.8", "clauses": ["Wipe lead joints."]}
+  ]}
+  """
+
+const code_2024 = """
+  \{"title": "Code 2024", "effective": "2024-01-01", "sections": [
+    \{"number": "305.4", "clauses": ["Prevent corrosion."]},
+    \{"number": "305.5", "formerly": "305.4", "clauses": ["Bury water pipe 12 inches."]},
+    \{"number": "305.6", "formerly": "305.5", "clauses": ["Seal all openings."]}
+  ]}
+  """
+
+const example_2018: Str = embed "../example/edition.json"
+const example_2024: Str = embed "../example/edition-2024.json"
+const example_amendments: Str = embed "../example/amendments.json"
+
+// Running the server
+
+const arguments = "--listen 127.0.0.1:8090 --edition edition.json --amendments amendments.json"
 
 const edition_names: [Str] = ["edition.json", "another.json"]
 
@@ -91,6 +115,8 @@ fn refusal(
   message
 }
 
+// Answers
+
 test "a handheld gets the wording and the history for its permit's date" {
   with_server(() => {
     expect send("CITE 305.4 2020-05-03\n") == """
@@ -113,6 +139,15 @@ test "a handheld gets the wording and the history for its permit's date" {
       """
   })
 }
+
+test "there's no wording for an unknown number, or for a date before the edition" {
+  with_server(() => {
+    expect send("CITE 305.5 2018-01-01").contains("status: no-such-section\n")
+    expect send("CITE 305.4 2017-12-31").contains("status: before-edition\n")
+  })
+}
+
+// Amendments that fail
 
 test "an amendment whose target is missing is reported to the handheld and to the operator" {
   with_server(() => {
@@ -175,99 +210,15 @@ test "an amendment to a piece of a range, a hyphenated word or a ratio is report
   })
 }
 
-test "there's no wording for an unknown number, or for a date before the edition" {
-  with_server(() => {
-    expect send("CITE 305.5 2018-01-01").contains("status: no-such-section\n")
-    expect send("CITE 305.4 2017-12-31").contains("status: before-edition\n")
-  })
-}
+// Later editions
 
-test "a malformed request gets an error" {
-  with_server(() => {
-    for request in ["305.4", "305.4 2019-02-29", "305.4 2019-01-01 x", "§305.4 2019-01-01"] {
-      expect send("CITE {request}") == "ERROR bad-request\n"
-    }
-  })
-}
+const history_of_305_5 = """
+  Edition: Code 2024, in force from 2024-01-01
+  2019-07-01 Ordinance 19-14: LAPSED: in 305.4, replace "12 inches" with "18 inches"
+  2024-01-01 Edition Code 2024: renumber 305.5 as 305.6 (a different section)
+  2024-01-01 Edition Code 2024: renumber 305.4 as 305.5
 
-test "a datagram that isn't a request gets no reply" {
-  with_server(() => {
-    expect send("ERROR bad-request\n") == ""
-    expect send("\0\u{1}\0\0") == ""
-  })
-}
-
-test "a request has to be from 400 to 1,200 bytes" {
-  with_server(() => {
-    request = "CITE 305.4 2018-01-01"
-    expect write_bytes("handheld", request, 1s).bytes() == "ERROR pad 400\n"
-    expect send(request.pad_end(1201)) == ""
-    expect field(send(request.pad_end(1200)), "status") == "in-force"
-  })
-}
-
-test "an invalid edition stops the server from starting" {
-  expect refusal([sample_edition.replace("Freezing.", " ")]).contains("must be one line")
-}
-
-test "an edition can't use a number twice" {
-  twice =
-    sample_edition.replace(`"sections": [`, `"sections": [{"number": "305.4", "clauses": []},`)
-  expect refusal([twice]).contains("two sections numbered 305.4")
-}
-
-test "an amendment that's older than the edition stops the server from starting" {
-  expect refusal(amendments: sample_amendments.replace("2021-02-01", "2017-12-31"))
-    .contains("ordinance 21-3 takes effect before the edition does")
-}
-
-test "an amendment that's misspelled stops the server from starting" {
-  expect refusal(amendments: sample_amendments.replace(`"delete"`, `"remove"`))
-    .contains("change must be")
-  expect refusal(amendments: sample_amendments.replace(`"target"`, `"where"`))
-    .contains(":2: the name at column 35 isn't allowed")
-}
-
-const code_2018 = """
-  \{"title": "Code 2018", "effective": "2018-01-01", "sections": [
-    \{"number": "305.4", "clauses": ["Bury pipe 12 inches."]},
-    \{"number": "305.5", "clauses": ["Seal openings."]},
-    \{"number": "305.8", "clauses": ["Wipe lead joints."]}
-  ]}
   """
-
-const code_2024 = """
-  \{"title": "Code 2024", "effective": "2024-01-01", "sections": [
-    \{"number": "305.4", "clauses": ["Prevent corrosion."]},
-    \{"number": "305.5", "formerly": "305.4", "clauses": ["Bury water pipe 12 inches."]},
-    \{"number": "305.6", "formerly": "305.5", "clauses": ["Seal all openings."]}
-  ]}
-  """
-
-test "a permit from before an edition gets the same reply as if that hadn't been adopted" {
-  requests = ["CITE 305.4 2017-12-31", "CITE 305.4 2023-12-31", "CITE 305.6 2023-12-31"]
-  var replies = List<Text>()
-  with_server([code_2018], "[{deeper_pipe}]", () => {
-    replies = requests.map(request => send(request))
-  })
-
-  expect replies.map(reply => field(reply, "status"))
-    == ["before-edition", "in-force", "no-such-section"]
-  expect body(replies[0]) == "\nEdition: Code 2018, in force from 2018-01-01\n"
-  expect body(replies[1]).starts_with("Bury pipe 18 inches.\n\n")
-
-  (first, second) = each((code_2018, code_2024), (code_2024, code_2018))
-  with_server([first, second], "[{deeper_pipe}]", () => {
-    expect requests.map(request => send(request)) == replies
-    expect body(send("CITE 305.4 2024-01-01"))
-      .starts_with("Prevent corrosion.\n\nEdition: Code 2024")
-  })
-}
-
-test "a new edition's answers say what lapsed, and what it renumbered or deleted" {
-  (first, second) = each((code_2018, code_2024), (code_2024, code_2018))
-  with_server([first, second], "[{deeper_pipe}]", () => expect_answers_of_2024())
-}
 
 fn expect_answers_of_2024() {
   moved = send("CITE 305.5 2024-01-01")
@@ -294,13 +245,30 @@ fn expect_answers_of_2024() {
     """
 }
 
-const history_of_305_5 = """
-  Edition: Code 2024, in force from 2024-01-01
-  2019-07-01 Ordinance 19-14: LAPSED: in 305.4, replace "12 inches" with "18 inches"
-  2024-01-01 Edition Code 2024: renumber 305.5 as 305.6 (a different section)
-  2024-01-01 Edition Code 2024: renumber 305.4 as 305.5
+test "a permit from before an edition gets the same reply as if that hadn't been adopted" {
+  requests = ["CITE 305.4 2017-12-31", "CITE 305.4 2023-12-31", "CITE 305.6 2023-12-31"]
+  var replies = List<Text>()
+  with_server([code_2018], "[{deeper_pipe}]", () => {
+    replies = requests.map(request => send(request))
+  })
 
-  """
+  expect replies.map(reply => field(reply, "status"))
+    == ["before-edition", "in-force", "no-such-section"]
+  expect body(replies[0]) == "\nEdition: Code 2018, in force from 2018-01-01\n"
+  expect body(replies[1]).starts_with("Bury pipe 18 inches.\n\n")
+
+  (first, second) = each((code_2018, code_2024), (code_2024, code_2018))
+  with_server([first, second], "[{deeper_pipe}]", () => {
+    expect requests.map(request => send(request)) == replies
+    expect body(send("CITE 305.4 2024-01-01"))
+      .starts_with("Prevent corrosion.\n\nEdition: Code 2024")
+  })
+}
+
+test "a new edition's answers say what lapsed, and what it renumbered or deleted" {
+  (first, second) = each((code_2018, code_2024), (code_2024, code_2018))
+  with_server([first, second], "[{deeper_pipe}]", () => expect_answers_of_2024())
+}
 
 test "the city keeps an amendment by enacting it again on the edition's first day" {
   again = amendment_json("2024-01-01", "305.5", to_18_inches, ordinance: "23-40")
@@ -329,18 +297,6 @@ test "a failed amendment is always logged, but only counted while its edition go
   })
 }
 
-test "an edition that can't follow the one before stops the server from starting" {
-  (from, to, fault) = each(
-    ("2024-01-01", "2018-01-01", "take effect on the same day"),
-    (`"formerly": "305.5"`, `"formerly": "305.4"`, "two sections formerly 305.4"),
-    (`"number": "305.6"`, `"number": "305.4"`, "two sections numbered 305.4"),
-    (`"formerly": "305.4"`, `"formerly": "305.7"`, "formerly 305.7, which the edition before"),
-  )
-  renumbering = amendment_json("2020-03-01", "305.4", `"renumber", "to": "305.7"`)
-  message = refusal([code_2018, code_2024.replace(from, to)], "[{each("", renumbering)}]")
-  expect message.contains("Code 2024") and message.contains(fault)
-}
-
 test "an edition with former numbers can be the only one" {
   with_server([code_2024], "[]", () => {
     reply = send("CITE 305.5 2024-01-01")
@@ -350,10 +306,33 @@ test "an edition with former numbers can be the only one" {
   })
 }
 
-test "the server needs an edition" {
-  expect refusal(line: arguments.replace("--edition edition.json ", ""))
-    .contains("--edition is needed")
+// Invalid requests
+
+test "a malformed request gets an error" {
+  with_server(() => {
+    for request in ["305.4", "305.4 2019-02-29", "305.4 2019-01-01 x", "§305.4 2019-01-01"] {
+      expect send("CITE {request}") == "ERROR bad-request\n"
+    }
+  })
 }
+
+test "a datagram that isn't a request gets no reply" {
+  with_server(() => {
+    expect send("ERROR bad-request\n") == ""
+    expect send("\0\u{1}\0\0") == ""
+  })
+}
+
+test "a request has to be from 400 to 1,200 bytes" {
+  with_server(() => {
+    request = "CITE 305.4 2018-01-01"
+    expect write_bytes("handheld", request, 1s).bytes() == "ERROR pad 400\n"
+    expect send(request.pad_end(1201)) == ""
+    expect field(send(request.pad_end(1200)), "status") == "in-force"
+  })
+}
+
+// Parts, asked for one at a time
 
 const long_clause = "{"Pipe shall be sleeved. ".repeat(20)}See below."
 
@@ -372,33 +351,21 @@ test "handhelds that ask at once each get their own part" {
   })
 }
 
-const example_2018: Str = embed "../example/edition.json"
-const example_2024: Str = embed "../example/edition-2024.json"
-const example_amendments: Str = embed "../example/amendments.json"
+test "a part can be fetched after a restart, unless the answer has changed" {
+  with_server([long_edition], scenario: () => {
+    request = "CITE 305.4 2020-01-01 2 {field(send("CITE 305.4 2020-01-01"), "digest")}"
+    second_part = send(request)
+    expect field(second_part, "part") == "2/2"
 
-test "the server doesn't start with a second file of amendments, a second address or a stray file" {
-  editions = [example_2018, example_2024]
-  with_server(editions, example_amendments, () => {
-    reply = send("CITE 305.4 2021-05-03")
-    expect reply.contains("at least 18 inches") and field(reply, "digest") == "9a79d7e51a0fa063"
-  })
+    restart_with(sample_amendments.replace("21-3", "21-4"))  // This one is later than the permit.
+    expect send(request) == second_part
 
-  (extra, complaint) = each(
-    ("--amendments none.json", "--amendments was given twice"),
-    ("--amendments=none.json", "--amendments was given twice"),
-    ("--amendments amendments.json", "--amendments was given twice"),
-    ("--listen 127.0.0.1:8091", "--listen was given twice"),
-    ("--listen 127.0.0.1:8090", "--listen was given twice"),
-    ("none.json", "doesn't take any operands"),
-  )
-  line = each("{arguments_for(editions)} {extra}", "{extra} {arguments_for(editions)}")
-  files = files_of(editions, example_amendments) + [("none.json", "[]".bytes)]
-  scenarios.run(main, autostart: false, files: files, () => {
-    ended = run_command(line)
-    expect ended.exit_code == 2 and ended.stderr.contains(complaint)
-    expect not ended.stdout.contains("listening")
+    restart_with(sample_amendments.replace("18 inches", "24 inches"))
+    expect send(request) == "ERROR changed 305.4 2020-01-01\n"
   })
 }
+
+// Parts, asked for with ALL
 
 // Pads a request and sends it. Returns every datagram that comes back before a long silence.
 fn datagrams_for(request: Str, size: Size = 1200, from: Str = "handheld") -> List<Text> {
@@ -469,17 +436,70 @@ test "handhelds that ask for ALL at once each get what their own padding allows"
   })
 }
 
-test "a part can be fetched after a restart, unless the answer has changed" {
-  with_server([long_edition], scenario: () => {
-    request = "CITE 305.4 2020-01-01 2 {field(send("CITE 305.4 2020-01-01"), "digest")}"
-    second_part = send(request)
-    expect field(second_part, "part") == "2/2"
+// Invalid files
 
-    restart_with(sample_amendments.replace("21-3", "21-4"))  // This one is later than the permit.
-    expect send(request) == second_part
+test "an invalid edition stops the server from starting" {
+  expect refusal([sample_edition.replace("Freezing.", " ")]).contains("must be one line")
+}
 
-    restart_with(sample_amendments.replace("18 inches", "24 inches"))
-    expect send(request) == "ERROR changed 305.4 2020-01-01\n"
+test "an edition can't use a number twice" {
+  twice =
+    sample_edition.replace(`"sections": [`, `"sections": [{"number": "305.4", "clauses": []},`)
+  expect refusal([twice]).contains("two sections numbered 305.4")
+}
+
+test "an edition that can't follow the one before stops the server from starting" {
+  (from, to, fault) = each(
+    ("2024-01-01", "2018-01-01", "take effect on the same day"),
+    (`"formerly": "305.5"`, `"formerly": "305.4"`, "two sections formerly 305.4"),
+    (`"number": "305.6"`, `"number": "305.4"`, "two sections numbered 305.4"),
+    (`"formerly": "305.4"`, `"formerly": "305.7"`, "formerly 305.7, which the edition before"),
+  )
+  renumbering = amendment_json("2020-03-01", "305.4", `"renumber", "to": "305.7"`)
+  message = refusal([code_2018, code_2024.replace(from, to)], "[{each("", renumbering)}]")
+  expect message.contains("Code 2024") and message.contains(fault)
+}
+
+test "an amendment that's older than the edition stops the server from starting" {
+  expect refusal(amendments: sample_amendments.replace("2021-02-01", "2017-12-31"))
+    .contains("ordinance 21-3 takes effect before the edition does")
+}
+
+test "an amendment that's misspelled stops the server from starting" {
+  expect refusal(amendments: sample_amendments.replace(`"delete"`, `"remove"`))
+    .contains("change must be")
+  expect refusal(amendments: sample_amendments.replace(`"target"`, `"where"`))
+    .contains(":2: the name at column 35 isn't allowed")
+}
+
+// The command line, starting and stopping
+
+test "the server needs an edition" {
+  expect refusal(line: arguments.replace("--edition edition.json ", ""))
+    .contains("--edition is needed")
+}
+
+test "the server doesn't start with a second file of amendments, a second address or a stray file" {
+  editions = [example_2018, example_2024]
+  with_server(editions, example_amendments, () => {
+    reply = send("CITE 305.4 2021-05-03")
+    expect reply.contains("at least 18 inches") and field(reply, "digest") == "9a79d7e51a0fa063"
+  })
+
+  (extra, complaint) = each(
+    ("--amendments none.json", "--amendments was given twice"),
+    ("--amendments=none.json", "--amendments was given twice"),
+    ("--amendments amendments.json", "--amendments was given twice"),
+    ("--listen 127.0.0.1:8091", "--listen was given twice"),
+    ("--listen 127.0.0.1:8090", "--listen was given twice"),
+    ("none.json", "doesn't take any operands"),
+  )
+  line = each("{arguments_for(editions)} {extra}", "{extra} {arguments_for(editions)}")
+  files = files_of(editions, example_amendments) + [("none.json", "[]".bytes)]
+  scenarios.run(main, autostart: false, files: files, () => {
+    ended = run_command(line)
+    expect ended.exit_code == 2 and ended.stderr.contains(complaint)
+    expect not ended.stdout.contains("listening")
   })
 }
 

@@ -88,7 +88,7 @@ test "a list of exceptions is warned of even if an ordinary sentence opens it" {
   expect warnings(code_of([("1", "{opening}\n1. {filler}\n2. {filler}")])) == ["yes", "no"]
 }
 
-test "the warning goes by the amended wording, and not by the history" {
+test "the warning of exceptions goes by the amended wording, and not by the history" {
   added = amend("2019-01-01", "1", replacing("Always.", "Unless buried."))
   expect warnings(code_of([("1", "{filler}\n{filler}Always.")], [added])) == ["yes", "no"]
 

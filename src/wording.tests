@@ -108,7 +108,7 @@ test "part of a number doesn't make a real match ambiguous" {
   expect replace_target(["from -40°F to 40°F"], "40°F", "50°F") == ["from -40°F to 50°F"]
 }
 
-test "nor does a piece of a range, a hyphenated word or a ratio" {
+test "a piece of a range, a hyphenated word or a ratio doesn't make a real match ambiguous" {
   (first, second, target): (Line, Line, Line) = each(
     ("Bends shall be 45°–90°.", "Offsets shall be 45°.", "45°"),
     ("Use 1/2-in.-thick board.", "Leave a 1/2-in. gap.", "1/2-in."),

@@ -63,6 +63,19 @@ fn connect(port: net.Port) -> net.Socket {
   socket
 }
 
+// Fetches every part of an answer, one at a time, as a handheld would.
+fn fetch_parts(port: net.Port, number_and_date: Str) -> List<Reply> {
+  socket = connect(port)
+  send(socket, number_and_date)
+  var parts: List<Reply> = [receive(socket)]
+  while parts.last() is some(last) and last.field("part") != "{parts.size}/{parts.size}" {
+    send(socket, "{number_and_date} {parts.size + 1} {last.field("digest")}")
+    parts.push(receive(socket))
+  }
+
+  parts
+}
+
 fn check_many_handhelds(port: net.Port) {
   handhelds = List.filled_by(50, _ => connect(port))
   for (date, depth) in [("2019-12-31", 12), ("2020-01-01", 18)] {
@@ -78,20 +91,14 @@ fn check_many_handhelds(port: net.Port) {
 }
 
 fn check_long_section(port: net.Port) {
-  socket = connect(port)
   wording = long_clauses().join("\n") + "\n"
-  var text = "", request = "long 2020-01-01"
-  for part in 1..Int.max_value() {
-    send(socket, request)
-    reply = receive(socket)
+  var text = ""
+  for at, reply in fetch_parts(port, "long 2020-01-01") {
     text.add(reply.body)
-    if not text.ends_with("\n") { panic("part {part} ends inside a clause") }
+    if not text.ends_with("\n") { panic("part {at + 1} ends inside a clause") }
     if (reply.field("exceptions-follow") == "yes") != (text.size < wording.size) {
-      panic("part {part} has the wrong warning")
+      panic("part {at + 1} has the wrong warning")
     }
-
-    if reply.field("part") == "{part}/{part}" { break }
-    request = "long 2020-01-01 {part + 1} {reply.field("digest")}"
   }
 
   if text != "{wording}\nEdition: Big, in force from 2018-01-01\n" { panic("the parts don't join") }
@@ -141,19 +148,12 @@ fn write_editions() {
 }
 
 fn check_followed_section(port: net.Port, number: Str) {
-  socket = connect(port)
-  send(socket, "{number} 2025-01-01")
-  first = receive(socket)
-  var text = copy first.body
-  if first.field("part") == "1/2" {
-    send(socket, "{number} 2025-01-01 2 {first.field("digest")}")
-    text.add(receive(socket).body)
-  }
-
-  if first.field("section") != "4"
+  parts = fetch_parts(port, "{number} 2025-01-01")
+  text = parts.map(reply => reply.body).join("")
+  if parts[0].field("section") != "4"
       or not text.starts_with("Rule 1 of 2024.\nLocal.\n\nEdition: Code 2024,")
       or text.count("LAPSED") != 3 {
-    panic("wrong answer: {first.header} {text}")
+    panic("wrong answer: {parts[0].header} {text}")
   }
 }
 

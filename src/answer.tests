@@ -1,4 +1,4 @@
-import ./amendment { Edit }
+import ./amendment { Edit, NewClauses, Target }
 import ./edition { Edition }
 import ./samples { adding, amend, code_of, date, edition_for, renumbering, replacing }
 
@@ -48,6 +48,23 @@ test "a deleted section has a history and no wording" {
   expect answer.status == :deleted
   expect answer.text.starts_with("\n{line_of_2018}\n")
   expect answer.text.ends_with("2021-01-01 Ordinance 19-1: delete section 2\n")
+}
+
+test "a section that loses its last clause is still in force, and can be given another" {
+  code = code_of(
+    [("1", "Use steel.")],
+    [
+      amend("2019-01-01", "1", :delete(Target { target: "Use steel." })),
+      amend("2021-01-01", "1", :insert_clauses(NewClauses {
+        after: none,
+        clauses: ["Use brass."],
+      })),
+    ],
+  )
+  (day, wording) = each(("2020-01-01", ""), ("2021-01-01", "Use brass.\n"))
+  answer = assemble(code, "1", date(day))
+  expect answer.status == :in_force and answer.unapplied == 0
+  expect answer.text.starts_with("{wording}\n{line_of_2018}\n")
 }
 
 test "each amendment that fails is reported with its own reason" {

@@ -93,6 +93,10 @@ pub fn send(request: Str, from: Str = "handheld") -> Text {
   write_bytes(from, request.pad_end(400), 1s).bytes().utf8_lossy()
 }
 
+fn logged_failures() -> List<Text> {
+  scenarios.Checkpoint {}.log_lines().filter(line => line.contains("Ordinance"))
+}
+
 fn restart_with(amendments: Str) {
   send_sigterm()
   scenarios.write_file("amendments.json", amendments)
@@ -170,7 +174,7 @@ test "every amendment that fails is logged at the start, whatever the reason" {
     ("3", `"delete_section"`),
   ].map(((section, change)) => amendment_json("2019-01-01", section, change))
   with_server([edition], "[{amendments.join(",")}]", () => {
-    expect scenarios.Checkpoint {}.log_lines().filter(line => line.contains("Ordinance"))
+    expect logged_failures()
       == [
         "that number was in use: renumber 1 as 2",
         `its target wording appeared more than once: in 1, delete "pipe"`,
@@ -179,6 +183,39 @@ test "every amendment that fails is logged at the start, whatever the reason" {
         `the section had been deleted: in 3, delete "C"`,
         "it repeats an earlier amendment: delete section 3",
       ].map(failure => "2019-01-01 Ordinance 19-1: NOT APPLIED, as {failure}")
+  })
+}
+
+test "a blocked renumbering is shown with the section in its way, as a different section's" {
+  amendments = [
+    amendment_json("2019-01-01", "1", `"renumber", "to": "3"`),
+    amendment_json("2019-01-01", "1", `"renumber", "to": "2"`),
+    amendment_json("2019-06-01", "2", `"renumber", "to": "4"`),
+  ]
+  edition = edition_json([("1", "Use steel."), ("2", "Use brass.")])
+  with_server([edition], "[{amendments.join(",")}]", () => {
+    warning = "2019-01-01 Ordinance 19-1: NOT APPLIED, as that number was in use: "
+      + "renumber 1 as 2 (by then it was 3)"
+    expect logged_failures() == [warning]
+
+    for number in ["2", "4"] {
+      reply = send("CITE {number} 2020-01-01")
+      expect reply.contains("section: 4\nnumber-reused: no\nunapplied: 1\n")
+      expect body(reply) == """
+        Use brass.
+
+        Edition: Code 2018, in force from 2018-01-01
+        {warning} (a different section)
+        2019-06-01 Ordinance 19-1: renumber 2 as 4
+
+        """
+    }
+
+    for number in ["1", "3"] {
+      reply = send("CITE {number} 2020-01-01")
+      expect field(reply, "section") == "3" and field(reply, "unapplied") == "1"
+      expect body(reply).ends_with("\n{warning}\n")
+    }
   })
 }
 
@@ -285,7 +322,7 @@ test "a failed amendment is always logged, but only counted while its edition go
     amendment_json("2025-01-01", "305.8", `"delete", "target": "lead"`, ordinance: "25-1"),
   ].join(",")
   with_server([code_2018, code_2024], "[{deeper_pipe}, {failures}]", () => {
-    expect scenarios.Checkpoint {}.log_lines().filter(line => line.contains("Ordinance")) == [
+    expect logged_failures() == [
       `2021-02-01 Ordinance 21-3: NOT APPLIED, as its target wording was missing: in 305.4, delete "copper"`,
       `2025-01-01 Ordinance 25-1: NOT APPLIED, as the section had been deleted: in 305.8, delete "lead"`,
     ]
@@ -500,6 +537,18 @@ test "the server doesn't start with a second file of amendments, a second addres
     ended = run_command(line)
     expect ended.exit_code == 2 and ended.stderr.contains(complaint)
     expect not ended.stdout.contains("listening")
+  })
+}
+
+test "the server names an edition's file that doesn't exist" {
+  expect refusal(line: arguments.replace("edition.json", "missing.json")).contains("missing.json")
+}
+
+test "the server doesn't start if its address is in use" {
+  with_server(() => {
+    second = run_command(arguments)
+    expect second.exit_code == 1 and second.stderr.contains("in use")
+    expect not second.stdout.contains("listening") and not second.stderr.contains("listening")
   })
 }
 

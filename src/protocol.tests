@@ -1,3 +1,5 @@
+import ./amendment { Target }
+import ./edition { Line }
 import ./samples { adding, amend, ask, body, code_of, fetch_parts, field, renumbering, replacing }
 
 test "the replies' bodies join into the text, and say when they end inside a clause" {
@@ -33,6 +35,38 @@ test "a part has to exist, and to be asked for with the answer's digest" {
   expect ask(code, "1 2020-01-01 1") == "ERROR bad-request\n"
   expect ask(code, "1 2020-01-01 {each("-1", "99999999999999999999")} {digest}")
     == "ERROR bad-request\n"
+}
+
+// The history's line for the failed amendment is too long for a part.
+fn code_with_long_history() -> Code {
+  deletion = amend("2019-01-01", "1", :delete(Target { target: Line("x".repeat(900)) }))
+  code_of([("1", "Use steel.")], [deletion])
+}
+
+test "a line of the history is cut as a clause is, with no warning of exceptions" {
+  replies = fetch_parts(code_with_long_history(), "1 2020-01-01")
+  expect replies.map(reply => body(reply).size) == [57, 88, 800, 103]
+  expect replies.map(reply => field(reply, "clause-continues")) == ["no", "yes", "yes", "no"]
+  for reply in replies {
+    expect field(reply, "exceptions-follow") == "no" and field(reply, "unapplied") == "1"
+    expect field(reply, "digest") == "7e22c9780836045b"
+  }
+}
+
+test "the digest is checked before the part's number, and has to be in lower case" {
+  (ending, error) = each(
+    ("9 7e22c9780836045b", "no-such-part"),
+    ("9 0123456789abcdef", "changed"),
+    ("2 7E22C9780836045B", "changed"),
+  )
+  expect ask(code_with_long_history(), "1 2020-01-01 {ending}") == "ERROR {error} 1 2020-01-01\n"
+}
+
+test "a request's number has at most 32 characters, and CITE has to be in capitals" {
+  code = code_with_long_history()
+  expect ask(code, "{"9".repeat(33)} 2020-01-01") == "ERROR bad-request\n"
+  expect field(ask(code, "{"9".repeat(32)} 2020-01-01"), "status") == "no-such-section"
+  expect replies_to(code, "cite 1 2020-01-01".pad_end(400)) == []
 }
 
 // Two of these don't fit in one part.

@@ -41,9 +41,10 @@ test "an amendment that's entered twice is applied once, and the repeat is repor
   })
 }
 
-test "amendments that differ in any field both apply" {
+test "amendments that differ in any field, even by a space, both apply" {
   (from, to, wording) = each(
     ("19-1", "19-2", "Use steel or copper or copper pipe."),
+    ("19-1", "19-1 ", "Use steel or copper or copper pipe."),
     ("2019-01-01", "2019-01-02", "Use steel or copper or copper pipe."),
     ("or copper", "or Copper", "Use steel or Copper or copper pipe."),
     ("steel", "pipe", "Use steel or copper pipe or copper."),

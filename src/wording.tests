@@ -134,6 +134,36 @@ test "a whole range, hyphenated word or ratio is a match, and so is what a mark 
   expect replace_target([clause], target, "X") == [Line(clause.replace(target, "X"))]
 }
 
+test "a target can stop at marks that don't join, even in a word that's joined elsewhere" {
+  expect replace_target(["Use a U.S.-listed valve."], "U", "X") == ["Use a X.S.-listed valve."]
+  expect replace_target([`Space straps 6"–12" apart.`], `6"–12`, "X") == [`Space straps X" apart.`]
+}
+
+test "a typed Roman numeral is letters, and a typeset one is a numeral only to marks that join" {
+  expect replace_target(["Mix it I:IV by volume."], "IV", "X") == ["Mix it I:X by volume."]
+  expect replace_target(["Mix it Ⅰ:Ⅳ by volume."], "Ⅳ", "X") fails :target_missing
+  expect replace_target(["Type IIB"], "Type II", "X") fails :target_missing
+  expect replace_target(["Type ⅡB"], "Type Ⅱ", "X") == ["XB"]
+}
+
+test "a zero-width space parts words, and a soft hyphen has to be quoted" {
+  expect replace_target(["The un\u{200b}grounded conductor."], "grounded", "X")
+    == ["The un\u{200b}X conductor."]
+  expect replace_target(
+    ["The un\u{ad}grounded conductor."],
+    "ungrounded",
+    "X",
+  ) fails :target_missing
+}
+
+test "an accent or a soft hyphen that touches a hyphen holds it to the word on its other side" {
+  (hyphen, stray) = (each(Dash.all).mark, each("\u{ad}", "\u{301}"))
+  expect not can_quote("Use one{hyphen}{stray} and two-family rules.", "one")
+  expect not can_quote("Use two-story or {stray}{hyphen}family rules.", "family")
+  expect not can_quote("Allow {stray}{hyphen}.5 psi.", "{hyphen}.5 psi")
+  expect can_quote("Use one){hyphen}{stray} and two-family rules.", "one)")
+}
+
 test "wording that's there twice is ambiguous, even if the two overlap" {
   expect replace_target(["Steel pipe", "Copper pipe"], "pipe", "x") fails :target_ambiguous
   expect replace_target(["no no no"], "no no", "x") fails :target_ambiguous

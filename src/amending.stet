@@ -51,7 +51,7 @@ fn Code.apply(edit self, amendment: Amendment, is_repeat: Bool) {
     @history.last() is some(last) and last.section == was?.id
   }
 
-  claim if obstacle == :repeated { @history.last() is some(last) and last.bystander == was?.id }
+  claim if obstacle is not none { @history.last() is some(last) and last.found == was?.id }
   claim if obstacle is none {
     @history.last() is some(last)
       and last.section == @find(amendment.section, amendment.effective)?.id
@@ -73,7 +73,8 @@ fn Code.apply(edit self, amendment: Amendment, is_repeat: Bool) {
     }
   }
 
-  subject = @subject_of(amendment)
+  found = @find(amendment.section, amendment.effective)
+  subject = subject_of(amendment, found)
   entry = Entry {
     amendment,
     section: subject?.id,
@@ -82,18 +83,14 @@ fn Code.apply(edit self, amendment: Amendment, is_repeat: Bool) {
   }
 
   if is_repeat {
-    found = @find(amendment.section, amendment.effective)
-    return @history.push(Entry { ..entry, problem: :repeated, bystander: found?.id })
+    return @history.push(Entry { ..entry, problem: :repeated, found: found?.id })
   }
 
-  version = @amended(subject, amendment) catch problem {
-    rival = if problem is :number_taken and amendment.change is :renumber(NewNumber { to }) {
-      @holder(to, amendment.effective)
-    } else {
-      none
-    }
-
-    return @history.push(Entry { ..entry, problem, bystander: rival?.id })
+  version = @amended(subject, amendment) catch e {
+    return @history.push(match e {
+      Problem(problem) => Entry { ..entry, problem, found: found?.id }
+      Blocked { by } => Entry { ..entry, problem: :number_taken, found: found?.id, blocked_by: by }
+    })
   }
 
   @history.push(Entry { ..entry, section: version.id })
@@ -101,16 +98,17 @@ fn Code.apply(edit self, amendment: Amendment, is_repeat: Bool) {
 }
 
 // An amendment may call a section by an old number, just as an inspector may. But a section that's
-// added has nothing to do with one that used to have its number.
-fn Code.subject_of(self, amendment: Amendment) -> Version? {
-  if amendment.change is :add_section(_) {
-    @holder(amendment.section, amendment.effective)
-  } else {
-    @find(amendment.section, amendment.effective)
-  }
+// added has nothing to do with one that used to have its number. `found` is what the number finds.
+fn subject_of(amendment: Amendment, found: Version?) -> Version? {
+  version = try found
+  if amendment.change is :add_section(_) and not version.holds(amendment.section) { return none }
+  version
 }
 
-fn Code.amended(self, subject: Version?, amendment: Amendment) -> Version fails Problem {
+// A renumbering can't be applied, because this section has the number that it would give.
+data Blocked { by: SectionId }
+
+fn Code.amended(self, subject: Version?, amendment: Amendment) -> Version fails Problem | Blocked {
   since = amendment.effective
   if subject is none and amendment.change is :add_section(Clauses { clauses: added }) {
     id = SectionId(@versions.size)
@@ -123,7 +121,7 @@ fn Code.amended(self, subject: Version?, amendment: Amendment) -> Version fails 
     :add_section(_) => fail :number_taken
     :delete_section => return Version { ..version, clauses: none }
     :renumber(NewNumber { to }) => {
-      if @holder(to, since) is not none { fail :number_taken }
+      if @find(to, since) is some(other) and other.holds(to) { fail Blocked { by: other.id } }
       return Version { ..version, number: to }
     }
     :replace_section(Clauses { clauses: added }) => added

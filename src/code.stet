@@ -20,6 +20,9 @@ pub type SectionId = distinct Size
 // A section as it stood from one date until its next version. A deleted one has no clauses.
 pub data Version { id: SectionId, since: Date, number: Number, clauses: Frozen<List<Line>>? }
 
+// Whether the section is in force under this very number.
+fn Version.holds(self, number: Str) -> Bool { @number == number and @clauses is not none }
+
 // A lookup puts their numbers in a Set, which has room for this many. Memory runs out long before.
 type Versions = List<Version> where it.size < 1 << 32
 
@@ -29,9 +32,9 @@ pub data Entry {
   section: SectionId?,  // the section that it was taken to mean
   number: Number,       // that section's number at the time, or else the number that it gave
   problem: Problem?,
-  // A failure is also reported with the section that was in a renumbering's way, or the one that a
-  // repeat's number found. For an addition, that needn't be `section`.
-  bystander: SectionId? = none,
+  // A failure is shown with these sections too.
+  found: SectionId? = none,       // the one that its number found when its turn came
+  blocked_by: SectionId? = none,  // the one that had the number that a renumbering would have given
 }
 
 // An edition, without its sections.

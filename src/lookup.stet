@@ -43,12 +43,6 @@ fn Code.find(self, number: Str, date: Date) -> Version? {
   @versions.last_where(version => version.since <= date and version.id == named.id)
 }
 
-// Finds the section that was in force under this very number.
-fn Code.holder(self, number: Str, date: Date) -> Version? {
-  version = try @find(number, date)
-  if version.number == number and version.clauses is not none { version } else { none }
-}
-
 // Returns every number that finds this section on `date`. It takes one pass, since a `find` for
 // each failed amendment would be slow.
 fn Code.numbers_finding(self, section: SectionId, date: Date) -> Set<Text> {
@@ -73,21 +67,25 @@ fn Code.numbers_finding(self, section: SectionId, date: Date) -> Set<Text> {
   numbers
 }
 
-// Besides the section's own amendments, someone who asks for a number needs to hear of any that
-// failed and mentioned one of `numbers`, which are all those that find the same section. They also
-// need to hear what became of the sections that had their number before. Once a section has blocked
-// a renumbering, later amendments to it may have been meant for the other one.
-fn Entry.concerns(self, number: Str, section: SectionId?, numbers: Set<Text>) -> Bool {
-  if section is not none and (@section == section or @bystander == section) { return true }
-  if @problem is not none {
-    return numbers.has(@amendment.section)
-      or (@amendment.change is :renumber(NewNumber { to }) and numbers.has(to))
-  }
-
-  @number == number and @amendment.change is :renumber(_) | :delete_section
+// Whether it's one of the section's own amendments, or failed on account of that section. Once a
+// section has blocked a renumbering, later amendments to it may have been meant for the other one.
+fn Entry.involves(self, section: SectionId) -> Bool {
+  @section == section or @found == section or @blocked_by == section
 }
 
-// `section` is the one that the number finds.
+// An amendment that failed may have been meant for any section that its numbers now find.
+fn Entry.is_failure_under(self, numbers: Set<Text>) -> Bool {
+  @problem is not none
+    and (numbers.has(@amendment.section)
+      or (@amendment.change is :renumber(NewNumber { to }) and numbers.has(to)))
+}
+
+// Whoever asks for a number needs to hear what became of the sections that had it before.
+fn Entry.vacated(self, number: Str) -> Bool {
+  @problem is none and @number == number and @amendment.change is :renumber(_) | :delete_section
+}
+
+// Returns the entries that someone who asks for `number` hears of. `section` is the one it finds.
 fn Code.entries_for(self, number: Str, section: SectionId?, date: Date) -> List<Entry> {
   claim identical(
     result,
@@ -96,7 +94,10 @@ fn Code.entries_for(self, number: Str, section: SectionId?, date: Date) -> List<
 
   numbers = if section is some(id) { @numbers_finding(id, date) } else { Set.of([Text(number)]) }
   @history.filter(
-    entry => entry.amendment.effective <= date and entry.concerns(number, section, numbers)
+    entry => entry.amendment.effective <= date
+      and ((section is some(id) and entry.involves(id))
+        or entry.is_failure_under(numbers)
+        or entry.vacated(number))
   )
 }
 
@@ -122,8 +123,7 @@ pub fn Code.look_up(self, number: Str, date: Date) -> Finding {
     if entry.problem is not none
         and first_day <= entry.amendment.effective <= date
         and (mentions(entry.amendment, number)
-          or (result.version is some(version)
-            and (entry.section == version.id or entry.bystander == version.id))) {
+          or (result.version is some(version) and is_recorded_against(entry, version.id))) {
       result.history.has(entry)
     }
   }

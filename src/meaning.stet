@@ -95,6 +95,10 @@ spec fn last_named(versions: [Version], number: Str, date: Date) -> SectionId? {
   versions.last_where(version => version.since <= date and version.number == number)?.id
 }
 
+spec fn is_recorded_against(entry: Entry, section: SectionId) -> Bool {
+  entry.section == section or entry.found == section or entry.blocked_by == section
+}
+
 // Whether someone who asks for `number`, and finds `section`, should hear of this entry.
 spec fn is_owed(
   entry: Entry,
@@ -105,10 +109,7 @@ spec fn is_owed(
 ) -> Bool {
   amendment = entry.amendment
   if amendment.effective > date { return false }
-  if section is not none and (entry.section == section or entry.bystander == section) {
-    return true
-  }
-
+  if section is some(id) and is_recorded_against(entry, id) { return true }
   if entry.problem is none {
     return entry.number == number and amendment.change is :renumber(_) | :delete_section
   }

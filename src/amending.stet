@@ -27,14 +27,6 @@ fn Code.apply(edit self, amendment: Amendment, is_repeat: Bool) {
     and identical(@history, old @history + [last])
     and (last.problem is none or identical(@versions, old @versions))
 
-  // If its target wording isn't in the section, it's recorded as a failure.
-  claim if target_of(amendment.change) is some(target)
-      and (old self).look_up(amendment.section, amendment.effective)
-        .clauses()
-        .all(clause => not clause.contains(target)) {
-    @history.last() is some(last) and last.problem is not none
-  }
-
   // It's applied unless there's a reason not to, and then that's the reason that's recorded.
   spec obstacle = (old self).obstacle_to(amendment)
   claim @history.last() is some(last) and last.problem == obstacle

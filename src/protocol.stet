@@ -23,27 +23,30 @@ pub const min_request_size = 400
 
 const request_prefix = "CITE "
 
-// A later part is asked for with the answer's digest. If the server has been restarted with other
-// files meanwhile, that keeps the parts of two different answers from being joined.
-data Request {
-  number: Number,
-  date: Date,
-  part: Int = 1,
-  digest: Text? = none,
-  wants_all: Bool = false,  // whether the parts after the first are wanted too
+data Request { number: Number, date: Date, wanted: Wanted }
+
+// A part is asked for by its number and the answer's digest. If the server has been restarted with
+// other files meanwhile, that keeps the parts of two different answers from being joined.
+type Wanted = first_part | part(number: Int, digest: Text) | all_parts
+
+// The number of the first part that it wants.
+fn Request.part(self) -> Int {
+  if @wanted is :part(number, _) { number } else { 1 }
 }
 
 fn parse_request(arguments: [u8]) -> Request? {
   words = (try arguments.utf8()).words().list()
   [number, date, ..] = words[..] else return none
-  request = Request { number: try Number.of(number), date: try Date.parse(date) }
-  match words[2..] {
-    [] => request
-    ["ALL"] => Request { ..request, wants_all: true }
-    [_, "ALL"] => none
-    [part, digest] => Request { ..request, part: try part.parse_digits(10), digest }
-    else => none
+  wanted: Wanted = match words[2..] {
+    [] => :first_part
+    ["ALL"] => :all_parts
+    // If ALL were read as a digest, the handheld would be told that the answer had changed.
+    [_, "ALL"] => return none
+    [part, digest] => :part(try part.parse_digits(10), digest)
+    else => return none
   }
+
+  Request { number: try Number.of(number), date: try Date.parse(date), wanted }
 }
 
 fn digest_of(text: Str) -> Text { codec.hex(sha256.sha256(text)[..8]) }
@@ -60,8 +63,8 @@ fn exceptions_follow(whole: Answer, part_end: Int) -> Str {
 }
 
 spec fn Request.is_for_a_part_of(self, whole: Answer) -> Bool {
-  1 <= @part <= parts.split(whole.text).size
-    and (@digest is none or @digest == digest_of(whole.text))
+  1 <= @part() <= parts.split(whole.text).size
+    and if @wanted is :part(_, digest) { digest == digest_of(whole.text) } else { true }
 }
 
 // `bodies` is the answer's text in parts. `at` counts them from 0.
@@ -92,12 +95,12 @@ fn render_part(request: Request, whole: Answer) -> Text {
   // Each part is sent whole. It says whether the handheld then has half a clause, and has a warning
   // unless it has all of the wording.
   claim if is_valid {
-    received = all[..request.part].join("")
+    received = all[..request.part()].join("")
     continues = if received.ends_with("\n") { "no" } else { "yes" }
     is_owed = received.size < whole.wording_size
     warning = if not is_owed { "no" } else if whole.has_exception { "yes" } else { "maybe" }
     result.ends_with(
-      "clause-continues: {continues}\nexceptions-follow: {warning}\n\n{all[request.part - 1]}"
+      "clause-continues: {continues}\nexceptions-follow: {warning}\n\n{all[request.part() - 1]}"
     )
   }
 
@@ -108,22 +111,24 @@ fn render_part(request: Request, whole: Answer) -> Text {
         + "status: {whole.status.label}\nsection: {whole.section}\n".bytes
         + "number-reused: {if whole.is_reused { "yes" } else { "no" }}\n".bytes
         + "unapplied: {whole.unapplied}\ndigest: {digest_of(whole.text)}\n".bytes
-        + "part: {request.part}/{all.size}\n".bytes
+        + "part: {request.part()}/{all.size}\n".bytes
     ).is_prefix_of(result)
   }
 
   asked = "{request.number} {request.date}"
   digest = digest_of(whole.text)
-  if request.digest is some(expected) and expected != digest { return "ERROR changed {asked}\n" }
+  if request.wanted is :part(_, expected) and expected != digest {
+    return "ERROR changed {asked}\n"
+  }
 
   bodies = parts.split(whole.text)
-  if not (1 <= request.part <= bodies.size) { return "ERROR no-such-part {asked}\n" }
-  part_datagram(request, whole, digest, bodies, request.part - 1)
+  if not (1 <= request.part() <= bodies.size) { return "ERROR no-such-part {asked}\n" }
+  part_datagram(request, whole, digest, bodies, request.part() - 1)
 }
 
 // The request that asks for just one part of the same answer.
 spec fn Request.for_part(self, part: Int, whole: Answer) -> Request {
-  Request { number: @number, date: @date, part, digest: digest_of(whole.text) }
+  Request { number: @number, date: @date, wanted: :part(part, digest_of(whole.text)) }
 }
 
 // Returns as many of an answer's first parts as fit in `allowance` bytes between them.
@@ -171,14 +176,14 @@ pub fn replies_to(code: Code, datagram: [u8]) -> List<Text> {
     datagram.size >= 400
       and datagram.strip_prefix("CITE ") is some(rest)
       and parse_request(rest) is some(asked)
-      and asked.wants_all
+      and asked.wanted is :all_parts
   }
 
   // A valid request for one part gets that part, of the answer for its own number and date.
   claim if datagram.size >= 400
       and datagram.strip_prefix("CITE ") is some(rest)
       and parse_request(rest) is some(asked)
-      and not asked.wants_all {
+      and asked.wanted is not :all_parts {
     result == [render_part(asked, answer.assemble(code, asked.number, asked.date))]
   }
 
@@ -187,7 +192,7 @@ pub fn replies_to(code: Code, datagram: [u8]) -> List<Text> {
   claim if datagram.size >= 400
       and datagram.strip_prefix("CITE ") is some(rest)
       and parse_request(rest) is some(asked)
-      and asked.wants_all {
+      and asked.wanted is :all_parts {
     whole = answer.assemble(code, asked.number, asked.date)
     count = parts.split(whole.text).size
     are_as_alone = every at, reply in result {
@@ -210,8 +215,8 @@ pub fn replies_to(code: Code, datagram: [u8]) -> List<Text> {
     wording = answer.written(code.look_up(asked.number, asked.date).clauses())
     if asked.is_for_a_part_of(whole) {
       every at, reply in result {
-        reply.ends_with("exceptions-follow: no\n\n{all[asked.part + at - 1]}")
-          == (all[..asked.part + at].join("").size >= wording.size)
+        reply.ends_with("exceptions-follow: no\n\n{all[asked.part() + at - 1]}")
+          == (all[..asked.part() + at].join("").size >= wording.size)
       }
     }
   }
@@ -220,6 +225,6 @@ pub fn replies_to(code: Code, datagram: [u8]) -> List<Text> {
   if datagram.size < min_request_size { return ["ERROR pad {min_request_size}\n"] }
   request = parse_request(arguments) else return ["ERROR bad-request\n"]
   assembled = answer.assemble(code, request.number, request.date)
-  if not request.wants_all { return [render_part(request, assembled)] }
+  if request.wanted is not :all_parts { return [render_part(request, assembled)] }
   render_leading_parts(request, assembled, max_amplification * datagram.size)
 }

@@ -47,7 +47,7 @@ pub proof fn all_sends_each_part_as_it_comes_alone(
   for_one: [u8],
   at: Size,
 ) {
-  require for_all.size >= 400, for_one.size >= 400, asked.wants_all
+  require for_all.size >= 400, for_one.size >= 400, asked.wanted is :all_parts
   require for_all.strip_prefix("CITE ") is some(rest) and parse_request(rest) == asked
   claim if answer.assemble(code, asked.number, asked.date) returns whole
       and for_one.strip_prefix("CITE ") is some(rest)

@@ -1,5 +1,5 @@
 // Turns a request's datagram into the datagrams that reply to it. README.md describes both.
-part proofs/protocol
+part protocol_meaning, proofs/protocol
 
 import codec
 import sha256
@@ -62,11 +62,6 @@ fn exceptions_follow(whole: Answer, part_end: Int) -> Str {
   if whole.has_exception { "yes" } else { "maybe" }
 }
 
-spec fn Request.is_for_a_part_of(self, whole: Answer) -> Bool {
-  1 <= @part() <= parts.split(whole.text).size
-    and if @wanted is :part(_, digest) { digest == digest_of(whole.text) } else { true }
-}
-
 // `bodies` is the answer's text in parts. `at` counts them from 0.
 fn part_datagram(request: Request, whole: Answer, digest: Str, bodies: [Str], at: Size) -> Text {
   require at < bodies.size
@@ -126,11 +121,6 @@ fn render_part(request: Request, whole: Answer) -> Text {
   part_datagram(request, whole, digest, bodies, request.part() - 1)
 }
 
-// The request that asks for just one part of the same answer.
-spec fn Request.for_part(self, part: Int, whole: Answer) -> Request {
-  Request { number: @number, date: @date, wanted: :part(part, digest_of(whole.text)) }
-}
-
 // Returns as many of an answer's first parts as fit in `allowance` bytes between them.
 fn render_leading_parts(request: Request, whole: Answer, allowance: Size) -> List<Text> {
   spec all = parts.split(whole.text)
@@ -170,55 +160,21 @@ pub fn replies_to(code: Code, datagram: [u8]) -> List<Text> {
   claim result.is_empty() == not datagram.starts_with("CITE ")
   claim every reply in result { reply.size <= 1200 }
   claim result.sum(reply => reply.size) <= 3 * datagram.size
+  claim if result.size > 1 { valid_request(datagram)?.wanted == :all_parts }
 
-  // Only a valid request for all of an answer gets more than one datagram.
-  claim if result.size > 1 {
-    datagram.size >= 400
-      and datagram.strip_prefix("CITE ") is some(rest)
-      and parse_request(rest) is some(asked)
-      and asked.wanted is :all_parts
-  }
-
-  // A valid request for one part gets that part, of the answer for its own number and date.
-  claim if datagram.size >= 400
-      and datagram.strip_prefix("CITE ") is some(rest)
-      and parse_request(rest) is some(asked)
-      and asked.wanted is not :all_parts {
-    result == [render_part(asked, answer.assemble(code, asked.number, asked.date))]
-  }
-
-  // A request for all of them gets them in order from the first, each as it would come alone. None
-  // is held back unless it would take the total over the limit.
-  claim if datagram.size >= 400
-      and datagram.strip_prefix("CITE ") is some(rest)
-      and parse_request(rest) is some(asked)
-      and asked.wanted is :all_parts {
+  // A valid request gets what it wants, of the answer for its own number and date.
+  claim if valid_request(datagram) is some(asked) {
     whole = answer.assemble(code, asked.number, asked.date)
-    count = parts.split(whole.text).size
-    are_as_alone = every at, reply in result {
-      if render_part(asked.for_part(at + 1, whole), whole) returns alone { reply == alone }
+    match asked.wanted {
+      :first_part | :part(_, _) => result == [render_part(asked, whole)]
+      :all_parts => are_leading_parts(result, asked, whole, 3 * datagram.size)
     }
-
-    leaves_no_room = if render_part(asked.for_part(result.size + 1, whole), whole) returns next {
-      result.sum(reply => reply.size) + next.size > 3 * datagram.size
-    }
-
-    are_as_alone and (result.size == count or (result.size < count and leaves_no_room))
   }
 
-  // Any wording may be an exception, so a part denies them just when it leaves none to come.
-  claim if datagram.size >= 400
-      and datagram.strip_prefix("CITE ") is some(rest)
-      and parse_request(rest) is some(asked) {
+  claim if valid_request(datagram) is some(asked) {
     whole = answer.assemble(code, asked.number, asked.date)
-    all = parts.split(whole.text)
     wording = answer.written(code.look_up(asked.number, asked.date).clauses())
-    if asked.is_for_a_part_of(whole) {
-      every at, reply in result {
-        reply.ends_with("exceptions-follow: no\n\n{all[asked.part() + at - 1]}")
-          == (all[..asked.part() + at].join("").size >= wording.size)
-      }
-    }
+    if asked.is_for_a_part_of(whole) { warn_until_the_end(result, asked, whole, wording) }
   }
 
   arguments = datagram.strip_prefix(request_prefix) else return []

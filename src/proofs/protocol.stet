@@ -8,16 +8,19 @@ pub proof fn later_amendments_change_no_reply(
   a: [Amendment],
   b: [Amendment],
   datagram: [u8],
-  asked: Request,
 ) {
   require not editions.is_empty()
-  require datagram.strip_prefix("CITE ") is some(rest) and parse_request(rest) == asked
-  require in_force(a, asked.date) == in_force(b, asked.date)
+  require if valid_request(datagram) is some(asked) {
+    in_force(a, asked.date) == in_force(b, asked.date)
+  }
+
   claim if Code(editions, a) returns one and Code(editions, b) returns other {
     replies_to(one, datagram) == replies_to(other, datagram)
   }
 
-  later_amendments_change_no_finding(editions, a, b, asked.number, asked.date)
+  if valid_request(datagram) is some(asked) {
+    later_amendments_change_no_finding(editions, a, b, asked.number, asked.date)
+  }
 }
 
 // Adding a later edition doesn't change one byte of a reply for a date before it. Nor does the
@@ -28,15 +31,16 @@ pub proof fn later_editions_change_no_reply(
   day: Date,
   amendments: [Amendment],
   datagram: [u8],
-  asked: Request,
 ) {
-  require datagram.strip_prefix("CITE ") is some(rest) and parse_request(rest) == asked
-  require differ_only_after(a, b, day), asked.date <= day
+  require differ_only_after(a, b, day)
+  require if valid_request(datagram) is some(asked) { asked.date <= day }
   claim if Code(a, amendments) returns one and Code(b, amendments) returns other {
     replies_to(one, datagram) == replies_to(other, datagram)
   }
 
-  later_editions_change_no_finding(a, b, day, amendments, asked.number, asked.date)
+  if valid_request(datagram) is some(asked) {
+    later_editions_change_no_finding(a, b, day, amendments, asked.number, asked.date)
+  }
 }
 
 // Each part that comes with ALL is byte for byte the one that comes when it's asked for alone.
@@ -47,11 +51,9 @@ pub proof fn all_sends_each_part_as_it_comes_alone(
   for_one: [u8],
   at: Size,
 ) {
-  require for_all.size >= 400, for_one.size >= 400, asked.wanted is :all_parts
-  require for_all.strip_prefix("CITE ") is some(rest) and parse_request(rest) == asked
+  require valid_request(for_all) == asked, asked.wanted is :all_parts
   claim if answer.assemble(code, asked.number, asked.date) returns whole
-      and for_one.strip_prefix("CITE ") is some(rest)
-      and parse_request(rest) == asked.for_part(at + 1, whole)
+      and valid_request(for_one) == asked.for_part(at + 1, whole)
       and replies_to(code, for_all).get(at) is some(reply) {
     replies_to(code, for_one) == [reply]
   }

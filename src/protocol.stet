@@ -7,7 +7,7 @@ import time { Date }
 import ./amendment { Amendment, Problem }
 import ./answer { Answer }
 import ./code {
-  Code, differ_only_after, failures_go_with_the_section, in_force, is_obstructed,
+  Code, differ_only_after, failures_go_with_the_section, effective_by, is_obstructed,
   later_amendments_change_no_finding, later_editions_change_no_finding, mentions, obstacle_is_found,
 }
 import ./edition { Edition, Number }

@@ -95,7 +95,7 @@ proof fn replay_can_stop(
   require ordered.sorted((a, b) => a.effective < b.effective)
   decreases editions.size + ordered.size
   claim if replayed(earliest, editions, ordered) is some(whole) {
-    replayed(earliest, adopted_by(editions, date), in_force(ordered, date)) is some(stopped)
+    replayed(earliest, adopted_by(editions, date), effective_by(ordered, date)) is some(stopped)
       and identical(whole.look_up(number, date), stopped.look_up(number, date))
   }
 
@@ -119,7 +119,7 @@ proof fn replay_can_stop(
 
 // What's found for a date is what's found after taking just the editions and the amendments that
 // had taken effect, in order.
-pub proof fn only_those_in_force_count(
+pub proof fn only_what_has_taken_effect_counts(
   editions: [Edition],
   amendments: [Amendment],
   number: Number,
@@ -127,7 +127,7 @@ pub proof fn only_those_in_force_count(
 ) {
   require not editions.is_empty()
   claim if Code(editions, amendments) returns code {
-    replayed_to(date, editions, by_date(in_force(amendments, date))) is some(expected)
+    replayed_to(date, editions, by_date(effective_by(amendments, date))) is some(expected)
       and identical(code.look_up(number, date), expected.look_up(number, date))
   }
 
@@ -144,13 +144,13 @@ pub proof fn later_amendments_change_no_finding(
   number: Number,
   date: Date,
 ) {
-  require not editions.is_empty(), in_force(a, date) == in_force(b, date)
+  require not editions.is_empty(), effective_by(a, date) == effective_by(b, date)
   claim if Code(editions, a) returns one and Code(editions, b) returns other {
     identical(one.look_up(number, date), other.look_up(number, date))
   }
 
-  only_those_in_force_count(editions, a, number, date)
-  only_those_in_force_count(editions, b, number, date)
+  only_what_has_taken_effect_counts(editions, a, number, date)
+  only_what_has_taken_effect_counts(editions, b, number, date)
 }
 
 // Whether the amendment's turn comes at `at`, and `problem` then stands in its way.

@@ -83,8 +83,8 @@ pub proof fn later_editions_change_no_finding(
     sequence_is_strict(a)
     sequence_is_strict(b)
     same_editions_are_adopted(in_turn(a), in_turn(b), day, date)
-    only_those_in_force_count(a, amendments, number, date)
-    only_those_in_force_count(b, amendments, number, date)
+    only_what_has_taken_effect_counts(a, amendments, number, date)
+    only_what_has_taken_effect_counts(b, amendments, number, date)
   }
 }
 
@@ -157,9 +157,9 @@ pub proof fn wording_is_the_governing_editions(
 
   if Code(editions, amendments) returns code {
     sequence = in_turn(editions)
-    ordered = by_date(in_force(amendments, date))
+    ordered = by_date(effective_by(amendments, date))
     sequence_is_strict(editions)
-    only_those_in_force_count(editions, amendments, number, date)
+    only_what_has_taken_effect_counts(editions, amendments, number, date)
     latest_edition_governs(editions, amendments, number, date)
     order_is_kept(amendments, date)
     prove adopted_by(sequence, date).has(edition)

@@ -1,8 +1,9 @@
-// Shows that the amendments in force on a date are put in the same order, whatever later ones the
-// file has among them.
+// Shows that the amendments that had taken effect by a date are put in the same order, whatever
+// later ones the file has among them.
 part of code
 
-pub spec fn in_force(amendments: [Amendment], date: Date) -> [Amendment] {
+// The amendments that had taken effect by a date, including any that had since lapsed.
+pub spec fn effective_by(amendments: [Amendment], date: Date) -> [Amendment] {
   amendments.filter(amendment => amendment.effective <= date)
 }
 
@@ -16,7 +17,7 @@ spec fn by_date(amendments: [Amendment]) -> [Amendment] {
 
   last = amendments.last() else return []
   others = by_date(amendments[..amendments.size - 1])
-  in_force(others, last.effective) + [last] + pending(others, last.effective)
+  effective_by(others, last.effective) + [last] + pending(others, last.effective)
 }
 
 // Where in the file each of those came from.
@@ -25,13 +26,13 @@ spec fn sources(amendments: [Amendment]) -> [Int] {
 
   last = amendments.last() else return []
   others = amendments[..amendments.size - 1]
-  at = in_force(by_date(others), last.effective).size
+  at = effective_by(by_date(others), last.effective).size
   sources(others)[..at] + [others.size] + sources(others)[at..]
 }
 
 proof fn splits_at(ordered: [Amendment], date: Date) {
   require ordered.sorted((a, b) => a.effective < b.effective)
-  claim in_force(ordered, date) + pending(ordered, date) == ordered
+  claim effective_by(ordered, date) + pending(ordered, date) == ordered
 
   if ordered.last() is some(last) and last.effective > date {
     splits_at(ordered[..ordered.size - 1], date)
@@ -53,7 +54,7 @@ proof fn by_date_is_stable(amendments: [Amendment]) {
     others = amendments[..amendments.size - 1]
     by_date_is_stable(others)
     splits_at(by_date(others), last.effective)
-    at = in_force(by_date(others), last.effective).size
+    at = effective_by(by_date(others), last.effective).size
     prove ordered == by_date(others)[..at] + [last] + by_date(others)[at..]
     prove every i in 0..at { by_date(others)[i].effective <= last.effective }
     prove every i in at..others.size { by_date(others)[i].effective > last.effective }
@@ -77,7 +78,7 @@ proof fn by_date_is_the_stable_order(ordered: [Amendment], amendments: [Amendmen
 
 // Leaving out the later amendments doesn't change the order of the rest.
 proof fn order_is_kept(amendments: [Amendment], date: Date) {
-  claim in_force(by_date(amendments), date) == by_date(in_force(amendments, date))
+  claim effective_by(by_date(amendments), date) == by_date(effective_by(amendments, date))
 
   if amendments.last() is some(last) {
     others = amendments[..amendments.size - 1]
@@ -88,13 +89,14 @@ proof fn order_is_kept(amendments: [Amendment], date: Date) {
 
 proof fn filters_commute(all: [Amendment], first: Date, second: Date) {
   claim if first <= second {
-    in_force(in_force(all, first), second) == in_force(all, first)
+    effective_by(effective_by(all, first), second) == effective_by(all, first)
   }
 
-  claim in_force(in_force(all, first), second) == in_force(in_force(all, second), first)
-  claim in_force(pending(all, first), second) == pending(in_force(all, second), first)
+  claim effective_by(effective_by(all, first), second)
+    == effective_by(effective_by(all, second), first)
+  claim effective_by(pending(all, first), second) == pending(effective_by(all, second), first)
   claim if first > second {
-    in_force(in_force(all, first), second) == in_force(all, second)
-      and in_force(pending(all, first), second).size == 0
+    effective_by(effective_by(all, first), second) == effective_by(all, second)
+      and effective_by(pending(all, first), second).size == 0
   }
 }

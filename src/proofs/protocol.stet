@@ -11,7 +11,7 @@ pub proof fn later_amendments_change_no_reply(
 ) {
   require not editions.is_empty()
   require if valid_request(datagram) is some(asked) {
-    in_force(a, asked.date) == in_force(b, asked.date)
+    effective_by(a, asked.date) == effective_by(b, asked.date)
   }
 
   claim if Code(editions, a) returns one and Code(editions, b) returns other {

@@ -18,7 +18,8 @@ proof fn repeat_is_dropped(before: [Amendment], again: Amendment, after: [Amendm
 }
 
 proof fn repeats_commute_with_dates(amendments: [Amendment], date: Date) {
-  claim without_repeats(in_force(amendments, date)) == in_force(without_repeats(amendments), date)
+  claim without_repeats(effective_by(amendments, date))
+    == effective_by(without_repeats(amendments), date)
   claim without_repeats(pending(amendments, date)) == pending(without_repeats(amendments), date)
 
   if not amendments.is_empty() {
@@ -47,7 +48,7 @@ proof fn repeats_commute_with_order(amendments: [Amendment]) {
 
   if amendments.last() is some(last) {
     others = amendments[..amendments.size - 1]
-    earlier = in_force(by_date(others), last.effective)
+    earlier = effective_by(by_date(others), last.effective)
     later = pending(by_date(others), last.effective)
     repeats_commute_with_order(others)
     by_date_keeps_members(others, last)

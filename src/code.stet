@@ -4,7 +4,8 @@
 // ever adds to the lists that a lookup reads, and dates what it adds, so a lookup for an earlier
 // date passes over it.
 part adoption, amending, lookup, meaning
-part proofs/adoption, proofs/code, proofs/editions, proofs/order, proofs/repeats
+part proofs/adoption, proofs/code, proofs/earlier_dates, proofs/editions, proofs/order
+part proofs/repeats, proofs/replay
 
 import time { Date }
 import ./amendment { Amendment, Change, Clauses, Edit, NewClauses, NewNumber, Problem, Target }

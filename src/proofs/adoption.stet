@@ -1,50 +1,6 @@
 // Shows what a number finds once an edition has added its versions.
 part of code
 
-proof fn earlier_dates_are_kept(
-  before: Code,
-  after: Code,
-  versions: [Version],
-  moves: [Move],
-  adoption: Adoption,
-) {
-  require after.earliest == before.earliest, after.adoptions == before.adoptions + [adoption]
-  require identical(after.history, before.history)
-  require after.versions == before.versions + versions, after.moves == before.moves + moves
-  require every version in versions { version.since == adoption.effective }
-  require every move in moves { move.edition == adoption }
-  claim every number: Number {
-    every date: Date {
-      if date < adoption.effective {
-        identical(after.look_up(number, date), before.look_up(number, date))
-      }
-    }
-  } by {
-    prove after.find(number, date) == before.find(number, date)
-    if date < adoption.effective { same_entries_are_owed(before, after, number, date) }
-    prove after.look_up(number, date).moves == before.look_up(number, date).moves
-  }
-}
-
-proof fn same_entries_are_owed(before: Code, after: Code, number: Number, date: Date) {
-  require identical(after.history, before.history)
-  require every other: Text {
-    last_named(after.versions, other, date) == last_named(before.versions, other, date)
-  }
-
-  spec section = before.find(number, date)?.id
-  claim identical(
-    after.entries_for(number, section, date),
-    before.entries_for(number, section, date),
-  )
-
-  filter_same(
-    before.history,
-    entry => is_owed(entry, before.versions, number, section, date),
-    entry => is_owed(entry, after.versions, number, section, date),
-  )
-}
-
 // Whether, on `day`, each section that was in force was repealed, and then others were enacted.
 spec fn is_replaced(
   before: Code,

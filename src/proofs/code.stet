@@ -1,88 +1,6 @@
 // Carries what's claimed of one amendment over to the code that's built from a whole file.
 part of code
 
-// A claim can't call `apply` itself, since that edits the code.
-fn Code.applied(self, amendment: Amendment) -> Code? {
-  if @versions.any(version => version.since > amendment.effective) { return none }
-  var code = copy self
-  code.apply(amendment, is_repeat: @history.any(entry => entry.amendment == amendment))
-  code
-}
-
-// Nor can it call `adopt`. To a proof, both are also none if the call doesn't return.
-fn Code.adopted(self, edition: Edition) -> Code? {
-  proved require @can_adopt(edition)
-
-  var code = copy self
-  code.adopt(edition)
-  code
-}
-
-// A lookup passes over a later entry, and the version that came with it.
-proof fn later_entry_is_passed_over(before: Code, after: Code, number: Number, date: Date) {
-  require identical(after, Code { ..before, versions: after.versions, history: after.history })
-  require after.history.last() is some(entry)
-    and entry.amendment.effective > date
-    and identical(after.history, before.history + [entry])
-  require identical(after.versions, before.versions)
-    or (after.versions.last() is some(version)
-      and version.since > date
-      and identical(after.versions, before.versions + [version]))
-  claim identical(after.look_up(number, date), before.look_up(number, date))
-
-  prove after.find(number, date) == before.find(number, date)
-  prove every other: Text {
-    last_named(after.versions, other, date) == last_named(before.versions, other, date)
-  }
-
-  section = before.find(number, date)?.id
-  filter_same(
-    before.history,
-    entry => is_owed(entry, before.versions, number, section, date),
-    entry => is_owed(entry, after.versions, number, section, date),
-  )
-  prove identical(
-    after.entries_for(number, section, date),
-    before.entries_for(number, section, date),
-  )
-}
-
-// Whether the last thing to happen was an edition, and not an amendment. Both lists are in order.
-spec fn ends_with_edition(editions: [Edition], amendments: [Amendment]) -> Bool {
-  edition = editions.last() else return false
-  amendment = amendments.last() else return true
-  amendment.effective < edition.effective
-}
-
-spec fn replayed(earliest: Adoption, editions: [Edition], amendments: [Amendment]) -> Code? {
-  decreases editions.size + amendments.size
-
-  if ends_with_edition(editions, amendments) {
-    before = replayed(earliest, editions[..editions.size - 1], amendments) else return none
-    edition = editions[editions.size - 1]
-    return if before.can_adopt(edition) { before.adopted(edition) } else { none }
-  }
-
-  last = amendments.last() else return Code { earliest }
-  before = replayed(earliest, editions, amendments[..amendments.size - 1]) else return none
-  before.applied(last)
-}
-
-// The editions that had taken effect by a date.
-pub spec fn adopted_by(editions: [Edition], date: Date) -> [Edition] {
-  editions.filter(edition => edition.effective <= date)
-}
-
-spec fn in_turn(editions: [Edition]) -> [Edition] {
-  editions.sorted_by(edition => edition.effective)
-}
-
-// The code after these amendments, and the editions that had taken effect by `date`.
-spec fn replayed_to(date: Date, editions: [Edition], ordered: [Amendment]) -> Code? {
-  earliest = in_turn(editions).first() else return none
-  replayed(Adoption.of(earliest), adopted_by(in_turn(editions), date), ordered)
-}
-
 // A replay can stop at the date that's asked about.
 proof fn replay_can_stop(
   earliest: Adoption,
@@ -165,33 +83,6 @@ pub spec fn is_obstructed(
   ordered.get(at) == amendment
     and replayed_to(amendment.effective, editions, ordered[..at]) is some(before)
     and before.obstacle_to(amendment) == problem
-}
-
-proof fn replay_records_obstacles(
-  earliest: Adoption,
-  editions: [Edition],
-  ordered: [Amendment],
-  at: Size,
-) {
-  require editions.sorted((a, b) => a.effective < b.effective)
-  require ordered.sorted((a, b) => a.effective < b.effective)
-  decreases editions.size + ordered.size
-  claim if replayed(earliest, editions, ordered) is some(code) { code.history.size == ordered.size }
-  claim if at < ordered.size
-      and replayed(earliest, editions, ordered) is some(code)
-      and replayed(earliest, adopted_by(editions, ordered[at].effective), ordered[..at])
-        is some(before) {
-    code.history.get(at) is some(entry)
-      and entry.amendment == ordered[at]
-      and entry.problem == before.obstacle_to(ordered[at])
-  }
-
-  if ends_with_edition(editions, ordered) {
-    replay_records_obstacles(earliest, editions[..editions.size - 1], ordered, at)
-  } else if ordered.last() is some(last) {
-    filter_all(editions, edition => edition.effective <= last.effective)
-    replay_records_obstacles(earliest, editions, ordered[..ordered.size - 1], at)
-  }
 }
 
 pub proof fn obstacle_is_found(

@@ -14,21 +14,6 @@ proof fn sequence_is_strict(editions: [Edition]) {
   claim every edition: Edition { in_turn(editions).has(edition) == editions.has(edition) }
 }
 
-proof fn replay_records_editions(earliest: Adoption, editions: [Edition], ordered: [Amendment]) {
-  decreases editions.size + ordered.size
-  claim if replayed(earliest, editions, ordered) is some(code) {
-    code.earliest == earliest
-      and code.adoptions.size == editions.size
-      and every at, edition in editions { code.adoptions[at] == Adoption.of(edition) }
-  }
-
-  if ends_with_edition(editions, ordered) {
-    replay_records_editions(earliest, editions[..editions.size - 1], ordered)
-  } else if not ordered.is_empty() {
-    replay_records_editions(earliest, editions, ordered[..ordered.size - 1])
-  }
-}
-
 // The edition that's named is the one that governs. If there's none yet, it's the earliest.
 pub proof fn latest_edition_governs(
   editions: [Edition],

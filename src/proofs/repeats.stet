@@ -64,19 +64,6 @@ proof fn repeats_commute_with_order(amendments: [Amendment]) {
   }
 }
 
-proof fn replay_records_amendments(earliest: Adoption, editions: [Edition], ordered: [Amendment]) {
-  decreases editions.size + ordered.size
-  claim if replayed(earliest, editions, ordered) is some(code) {
-    code.history.map(entry => entry.amendment) == ordered
-  }
-
-  if ends_with_edition(editions, ordered) {
-    replay_records_amendments(earliest, editions[..editions.size - 1], ordered)
-  } else if not ordered.is_empty() {
-    replay_records_amendments(earliest, editions, ordered[..ordered.size - 1])
-  }
-}
-
 spec fn have_same_sections(one: Code?, other: Code?) -> Bool {
   some(a) = one else return true
   some(b) = other else return true

@@ -10,7 +10,8 @@ part proofs/repeats, proofs/replay
 import time { Date }
 import ./amendment { Amendment, Change, Clauses, Edit, NewClauses, NewNumber, Problem, Target }
 import ./edition {
-  Edition, Line, Number, Section, in_sequence, is_valid_sequence, repeats_former, repeats_number,
+  Edition, Line, Number, Section, in_sequence, in_turn, is_valid_sequence, repeats_former,
+  repeats_number,
 }
 import ./wording { Place, insert_clauses, is_missing, is_only_at, is_spliced, replace_target }
 
@@ -97,10 +98,9 @@ fn in_order(amendments: [Amendment]) -> List<Amendment> {
 pub fn Code.new(editions: [Edition], amendments: [Amendment]) -> Code {
   require not editions.is_empty()
 
-  spec adopted_in_turn = editions.sorted_by(edition => edition.effective)
   claim fails
-    == (not is_valid_sequence(adopted_in_turn)
-      or amendments.any(amendment => amendment.effective < adopted_in_turn[0].effective))
+    == (not is_valid_sequence(in_turn(editions))
+      or amendments.any(amendment => amendment.effective < in_turn(editions)[0].effective))
 
   // Each amendment is recorded once, and the code is just the editions and the amendments, each
   // taken in its turn.
@@ -109,7 +109,7 @@ pub fn Code.new(editions: [Edition], amendments: [Amendment]) -> Code {
   }
 
   claim if succeeds {
-    replayed(Adoption.of(adopted_in_turn[0]), adopted_in_turn, in_order(amendments))
+    replayed(Adoption.of(in_turn(editions)[0]), in_turn(editions), in_order(amendments))
         is some(expected)
       and identical(result, expected)
   }

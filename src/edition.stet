@@ -64,6 +64,11 @@ spec fn can_follow(edition: Edition, before: Edition) -> Bool {
     }
 }
 
+// The editions in the order that they took effect.
+pub spec fn in_turn(editions: [Edition]) -> [Edition] {
+  editions.sorted_by(edition => edition.effective)
+}
+
 // Whether a city could adopt these editions, one after another.
 pub spec fn is_valid_sequence(ordered: [Edition]) -> Bool {
   every at, edition in ordered {
@@ -112,8 +117,8 @@ fn Edition.check_follows(self, before: Edition) fails InvalidEdition {
 
 // Puts the editions in the order that they took effect, and checks each against the one before.
 pub fn in_sequence(editions: [Edition]) -> List<Edition> fails InvalidEdition {
-  claim succeeds == is_valid_sequence(editions.sorted_by(edition => edition.effective))
-  claim if succeeds { result == editions.sorted_by(edition => edition.effective) }
+  claim succeeds == is_valid_sequence(in_turn(editions))
+  claim if succeeds { result == in_turn(editions) }
 
   ordered = editions.sorted_by(edition => edition.effective)
   for at, edition in ordered {

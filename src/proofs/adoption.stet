@@ -68,6 +68,5 @@ proof fn later_dates_find_enacted(
 }
 
 proof fn last_holder_is_found(code: Code, number: Number, date: Date) {
-  claim code.find(number, date)?.id
-    == code.versions.last_where(version => version.since <= date and version.number == number)?.id
+  claim code.find(number, date)?.id == last_named(code.versions, number, date)
 }

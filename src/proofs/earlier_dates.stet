@@ -14,20 +14,8 @@ proof fn later_entry_is_passed_over(before: Code, after: Code, number: Number, d
   claim identical(after.look_up(number, date), before.look_up(number, date))
 
   prove after.find(number, date) == before.find(number, date)
-  prove every other: Text {
-    last_named(after.versions, other, date) == last_named(before.versions, other, date)
-  }
 
-  section = before.find(number, date)?.id
-  filter_same(
-    before.history,
-    entry => is_owed(entry, before.versions, number, section, date),
-    entry => is_owed(entry, after.versions, number, section, date),
-  )
-  prove identical(
-    after.entries_for(number, section, date),
-    before.entries_for(number, section, date),
-  )
+  same_entries_are_owed(before, after, after.history[before.history.size..], number, date)
 }
 
 proof fn earlier_dates_are_kept(
@@ -50,13 +38,20 @@ proof fn earlier_dates_are_kept(
     }
   } by {
     prove after.find(number, date) == before.find(number, date)
-    if date < adoption.effective { same_entries_are_owed(before, after, number, date) }
+    if date < adoption.effective { same_entries_are_owed(before, after, [], number, date) }
     prove after.look_up(number, date).moves == before.look_up(number, date).moves
   }
 }
 
-proof fn same_entries_are_owed(before: Code, after: Code, number: Number, date: Date) {
-  require identical(after.history, before.history)
+proof fn same_entries_are_owed(
+  before: Code,
+  after: Code,
+  later: [Entry],
+  number: Number,
+  date: Date,
+) {
+  require identical(after.history, before.history + later)
+  require every entry in later { entry.amendment.effective > date }
   require every other: Text {
     last_named(after.versions, other, date) == last_named(before.versions, other, date)
   }

@@ -45,10 +45,6 @@ pub spec fn adopted_by(editions: [Edition], date: Date) -> [Edition] {
   editions.filter(edition => edition.effective <= date)
 }
 
-spec fn in_turn(editions: [Edition]) -> [Edition] {
-  editions.sorted_by(edition => edition.effective)
-}
-
 // The code after these amendments, and the editions that had taken effect by `date`.
 spec fn replayed_to(date: Date, editions: [Edition], ordered: [Amendment]) -> Code? {
   earliest = in_turn(editions).first() else return none

@@ -38,8 +38,10 @@ proof fn earlier_dates_are_kept(
     }
   } by {
     prove after.find(number, date) == before.find(number, date)
-    if date < adoption.effective { same_entries_are_owed(before, after, [], number, date) }
-    prove after.look_up(number, date).moves == before.look_up(number, date).moves
+    if date < adoption.effective {
+      same_entries_are_owed(before, after, [], number, date)
+      same_moves_are_found(before, after, moves, number, date)
+    }
   }
 }
 
@@ -67,4 +69,17 @@ proof fn same_entries_are_owed(
     entry => is_owed(entry, before.versions, number, section, date),
     entry => is_owed(entry, after.versions, number, section, date),
   )
+}
+
+proof fn same_moves_are_found(
+  before: Code,
+  after: Code,
+  later: [Move],
+  number: Number,
+  date: Date,
+) {
+  require after.moves == before.moves + later
+  require every move in later { move.edition.effective > date }
+  require after.find(number, date) == before.find(number, date)
+  claim after.look_up(number, date).moves == before.look_up(number, date).moves
 }

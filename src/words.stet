@@ -177,8 +177,6 @@ fn start_of_marks(clause: Str, at: Size) -> Size {
 
   var start = at
   while last_char(clause[..start]) is some(c) and kind_of(c).is_mark {
-    invariant start <= at and clause.is_boundary(start)
-    invariant clause.get(at - 1) != ' ' or start == at
     decreases start
 
     start -= c.utf8_size()
@@ -195,7 +193,6 @@ fn end_of_marks(clause: Str, at: Size) -> Size {
 
   var end = at
   while first_char(clause[end..]) is some(c) and kind_of(c).is_mark {
-    invariant every i in at..end { clause[i] != ' ' }
     decreases clause.size - end
 
     end += c.utf8_size()

@@ -82,7 +82,7 @@ fn Entry.is_failure_under(self, numbers: Set<Text>) -> Bool {
 
 // Whoever asks for a number needs to hear what became of the sections that had it before.
 fn Entry.vacated(self, number: Str) -> Bool {
-  @problem is none and @number == number and @amendment.change is :renumber(_) | :delete_section
+  @problem is none and @amendment.change is :renumber(_) | :delete_section and @number == number
 }
 
 // Returns the entries that someone who asks for `number` hears of. `section` is the one it finds.

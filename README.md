@@ -184,7 +184,7 @@ If its address is already in use, it says so and exits with 1.
 - **"210.8" matches in "210.8(A)",** though not in "210.8.1". So replacing it amends that cross-reference, and it's ambiguous in a section that has both "210.8" and "210.8(A)".
 - **A plain space between whole numbers parts them,** as it must in "NFPA 70 210.8". So an amendment to "500 mm" changes "1 500 mm", and one to 6" changes 5' 6".
 - **`Type Ⅱ` matches in `Type ⅡB`,** where the numeral is one typeset character, though `Type II` doesn't match in `Type IIB`.
-- **The time to start grows with the square of the files' size.** With 20,000 sections and 40,000 amendments, the server starts in 3 to 5 seconds, takes about 120 MB, and answers in about a millisecond. Four editions of 5,000 sections, with 8,000 amendments, start in a tenth of a second.
+- **The time to start grows with the square of the files' size.** With 20,000 sections and 40,000 amendments, the server starts in a few seconds, takes up to about 120 MB, and answers in about a millisecond. Four editions of 5,000 sections, with 8,000 amendments, start in a tenth of a second.
 
 ## What's proved
 `stet prove` proves these rules for every input. The proofs start from the files and one request, as they were read. They don't rule out a panic or running out of memory.
